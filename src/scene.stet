@@ -1,0 +1,100 @@
+// Draws the river from above. Everything has a shape as well as a color, so that the game can be
+// played without color.
+import extra/tui { Color, Frame, Style }
+import ./grid { Cell }
+import ./river { River, map_width }
+
+const water_blue = Color.numbered(24)
+const ripple_blue = Color.numbered(74)
+const foam_white = Color.numbered(195)
+const forest_green = Color.numbered(22)
+
+// Which part of the map a frame shows. `left` and `top` are the cell in its first corner.
+pub data Camera { left: Int, top: Int, cell_width: Int }
+
+// The rows of scenery that can be seen past the boom.
+const mill_rows = 5
+
+// Keeps `focus` a little above the middle, since the trouble is usually downstream.
+pub fn Camera.new(frame: Frame, river: River, focus: Cell) -> Camera {
+  cell_width = if frame.columns >= 3 * map_width { 3 } else { 2 }
+  cells = frame.columns / cell_width
+  spare = cells - map_width
+  left = if spare >= 0 { -spare / 2 } else { (focus.x - cells / 2).clamp(0, -spare) }
+  lowest_top = max(river.rows.size + mill_rows - frame.rows, 0)
+  Camera { left, top: (focus.y - frame.rows * 9 / 20).clamp(0, lowest_top), cell_width }
+}
+
+// A glyph has three characters, and a cell that's two columns wide leaves out the middle one.
+fn Camera.put(self, edit frame: Frame, x: Int, y: Int, glyph: Str, style: Style) {
+  var text = ""
+  for at, char in glyph.char_list() {
+    if at != 1 or @cell_width == 3 { text.push_char(char) }
+  }
+
+  frame.put((x - @left) * @cell_width, y - @top, text, style)
+}
+
+// A fixed scatter from 0 to 99, for placing trees and ripples.
+fn scatter(x: Int, y: Int) -> Int {
+  mixed = (u32.wrap(x) *% 0x9e3779b1) ^ (u32.wrap(y) *% 0x85ebca6b)
+  Int((((mixed ^ (mixed >> 15)) *% 0x2c1b3c6d) >> 12) % 100)
+}
+
+// `ticks` moves the ripples along.
+pub fn draw_river(edit frame: Frame, camera: Camera, river: River, ticks: Int) {
+  for y in camera.top..camera.top + frame.rows {
+    for x in camera.left..=camera.left + frame.columns / camera.cell_width {
+      (glyph, style) = terrain_look(river, x, y, ticks)
+      camera.put(edit frame, x, y, glyph, style)
+    }
+  }
+}
+
+fn terrain_look(river: River, x: Int, y: Int, ticks: Int) -> (Str, Style) {
+  if y > river.boom_row() { return woods_look(x, y) }
+  match river.terrain(x, y) {
+    :water => water_look(river, x, y, ticks)
+    :stone => ("▗▄▖", Style { color: :numbered(109), background: water_blue })
+    :planks => ("╪╪╪", Style { color: :numbered(180), background: :numbered(58) })
+    :rock => ("▟█▙", Style { color: :numbered(250), background: water_blue })
+    :sand => ("░░░", Style { color: :numbered(180), background: :numbered(186) })
+    :bank => {
+      row = river.rows[y]
+      is_shore = x == row.shore(:left) or x == row.shore(:right)
+      if is_shore { shore_look(x, y) } else { woods_look(x, y) }
+    }
+  }
+}
+
+fn water_look(river: River, x: Int, y: Int, ticks: Int) -> (Str, Style) {
+  if river.terrain(x, y - 1) is :rock {
+    glyph = if (ticks / 3 + x) % 2 == 0 { "≈≈~" } else { "~≈≈" }
+    return (glyph, Style { color: foam_white, background: water_blue })
+  }
+
+  glyph = match scatter(x, y - ticks / 4) {
+    0..=3 => "~  "
+    4..=6 => "  ~"
+    else => "   "
+  }
+
+  (glyph, Style { color: ripple_blue, background: water_blue })
+}
+
+// The last of the snow lies along the water's edge.
+fn shore_look(x: Int, y: Int) -> (Str, Style) {
+  glyph = if scatter(x, y) < 50 { ":.." } else { "..:" }
+  (glyph, Style { color: :numbered(255), background: :numbered(65) })
+}
+
+fn woods_look(x: Int, y: Int) -> (Str, Style) {
+  (glyph, color) = match scatter(x, y) {
+    0..=17 => ("▲  ", Color.numbered(28))
+    18..=35 => ("  ▲", Color.numbered(71))
+    36..=39 => (".  ", Color.numbered(255))
+    else => ("   ", forest_green)
+  }
+
+  (glyph, Style { color, background: forest_green })
+}

@@ -3,11 +3,10 @@
 // Spring Log Drive: bring a winter's timber down the river to the mill.
 import cli
 import io
-import random
 import screen_io { ScreenIo }
 import terminal
 import extra/term_ui as ui
-import ./river { River }
+import ./drive { Drive }
 import ./view
 
 // Bring a winter's timber down the river to the mill.
@@ -21,10 +20,10 @@ Options is cli.Cli { river as "--river N" }
 const time_to_stop = 5s
 
 // Takes over the terminal, runs the view until it ends, and then puts the terminal back.
-fn run_on_screen(edit app: River) -> ui.Ending {
+fn run_on_screen(edit app: Drive) -> ui.Ending {
   (ending, received) = terminal.full_screen(time_to_stop, screen => with ScreenIo = screen.io() {
     ui.run(edit app, (edit draft, edit provider) => with ui.View = edit provider {
-      view.show(draft)
+      view.show(edit draft)
     })
   })
 
@@ -35,8 +34,7 @@ fn run_on_screen(edit app: River) -> ui.Ending {
 
 fn main() -> u8 {
   options = cli.read<Options>("logdrive") catch e { return cli.report(e) }
-  var rng = random.new(options.river else u32(Random.below(100_000)))
-  var app = River.generate(edit rng)
+  var app = Drive.generate(options.river else u32(Random.below(100_000)))
   ending = run_on_screen(edit app) catch e {
     return io.report(1, "logdrive: can't use the terminal: {e}")
   }

@@ -3,6 +3,7 @@
 import extra/tui { Color, Frame, Style }
 import ./grid { Cell }
 import ./river { River, map_width }
+import ./timber { Timber }
 
 const water_blue = Color.numbered(24)
 const ripple_blue = Color.numbered(74)
@@ -97,4 +98,35 @@ fn woods_look(x: Int, y: Int) -> (Str, Style) {
   }
 
   (glyph, Style { color, background: forest_green })
+}
+
+pub fn draw_logs(edit frame: Frame, camera: Camera, logs: [Timber]) {
+  for log in logs { draw_log(edit frame, camera, log, bark(log)) }
+}
+
+// Neighbors mostly differ in shade, which helps to tell them apart in a pile.
+fn bark(log: Timber) -> Style {
+  if log.is_big_pine() {
+    return Style { color: :numbered(216), background: :numbered(88) }
+  }
+
+  match log.id % 3 {
+    0 => Style { color: :numbered(179), background: :numbered(94) }
+    1 => Style { color: :numbered(223), background: :numbered(130) }
+    else => Style { color: :numbered(52), background: :numbered(137) }
+  }
+}
+
+// A log is painted on exactly the cells that it covers, so any wood that shows can be stood on.
+fn draw_log(edit frame: Frame, camera: Camera, log: Timber, style: Style) {
+  (first, middle, last) = match log.lie {
+    :across => ("(══", "═══", "══)")
+    :along => ("╭─╮", "│ │", "╰─╯")
+  }
+
+  for offset in 0..log.length {
+    cell = log.cell(offset)
+    glyph = if offset == 0 { first } else if offset == log.length - 1 { last } else { middle }
+    camera.put(edit frame, cell.x, cell.y, glyph, style)
+  }
 }

@@ -1,0 +1,106 @@
+// How the current moves a log that nothing holds. It steers logs around what's ahead, so they only
+// run aground when they're too big to steer, or too crowded.
+import random { Rng }
+import ./river { River, Terrain }
+import ./timber { Timber }
+
+// How many rows ahead, and how many cells to each side, the current finds a way.
+const look_ahead = 5
+const look_aside = 8
+
+// How many moves a log hangs back for, before it gives up and runs aground. Without that, two logs
+// could block each other in a funnel forever, with no key log to free.
+const patience = 12
+
+// In hundredths of a row for each tick. Narrow water is fast, and so is midstream.
+pub fn speed(river: River, log: Timber) -> Int {
+  row = river.rows[log.y]
+  from_middle = ((log.x + log.right()) / 2 - row.middle()).abs()
+  12 + 280 / row.width() - 12 * from_middle / row.width() + log.id % 4
+}
+
+// Whether `log` would be clear of the others. It may be a moved copy of one of them.
+pub fn has_room(logs: [Timber], log: Timber) -> Bool {
+  logs.all(other => other.id == log.id or not other.overlaps(log))
+}
+
+// Whether any ground that `matters` is under the log, or within `rows` below it.
+fn meets(river: River, log: Timber, rows: Int, matters: fn(Terrain) -> Bool) -> Bool {
+  for y in log.y..=log.bottom() + rows {
+    for x in log.x..=log.right() {
+      if matters(river.terrain(x, y)) { return true }
+    }
+  }
+
+  false
+}
+
+pub fn is_in_open_water(river: River, log: Timber) -> Bool {
+  log.y > 0 and not meets(river, log, 0, terrain => terrain.stops_logs)
+}
+
+// Whether the next `rows` are clear of all that this log is steered around.
+fn is_lane_clear(river: River, log: Timber, rows: Int) -> Bool {
+  not meets(river, log, rows, terrain => {
+    if log.is_big_pine() { terrain is :bank } else { terrain.stops_logs }
+  })
+}
+
+fn toward_middle(river: River, log: Timber) -> Int {
+  row = river.rows[min(log.bottom() + look_ahead, river.boom_row())]
+  if (log.x + log.right()) / 2 <= row.middle() { 1 } else { -1 }
+}
+
+// Which way the nearest clear lane is.
+fn way_around(river: River, log: Timber) -> Int {
+  inward = toward_middle(river, log)
+  for distance in 1..=look_aside {
+    for dx in [inward, -inward] {
+      if is_lane_clear(river, log.moved(dx * distance, 0), look_ahead) { return dx }
+    }
+  }
+
+  inward
+}
+
+// The moves that a log tries before going straight on, best first.
+fn swerves(river: River, log: Timber, edit rng: Rng) -> List<Timber> {
+  if not is_lane_clear(river, log, look_ahead) {
+    dx = way_around(river, log)
+    var moves: List<Timber> = [log.moved(dx, 1), log.moved(dx, 0)]
+    if log.lie is :across {
+      for pivot in 0..log.length { moves.push(log.turned(pivot)) }
+    }
+
+    return moves
+  }
+
+  // With a clear lane it wanders a little, and tends to swing broadside.
+  inward = toward_middle(river, log)
+  wander = match rng.below(100) {
+    0..=8 => log.moved(inward, 1)
+    9..=14 => log.moved(-inward, 1)
+    15..=17 if log.lie is :along => log.turned(log.length / 2)
+    18 if not log.is_big_pine() => log.turned(log.length / 2)
+    else => return []
+  }
+
+  if is_lane_clear(river, wander, look_ahead) { [wander] } else { [] }
+}
+
+// Where a log that nothing holds goes next, which may be where it is.
+pub fn next_place(river: River, logs: [Timber], log: Timber, edit rng: Rng) -> Timber {
+  ahead = Timber { ..log.moved(0, 1), balks: 0 }
+  can_go_ahead = has_room(logs, ahead)
+  if can_go_ahead and log.balks >= patience { return ahead }
+
+  balks = if can_go_ahead { log.balks + 1 } else { log.balks }
+  for swerve in swerves(river, log, edit rng) {
+    is_safe = is_in_open_water(river, swerve) and is_lane_clear(river, swerve, 1)
+    if is_safe and has_room(logs, swerve) {
+      return Timber { ..swerve, balks: if swerve.y > log.y { 0 } else { balks } }
+    }
+  }
+
+  if can_go_ahead and is_lane_clear(river, ahead, 1) { ahead } else { Timber { ..log, balks } }
+}

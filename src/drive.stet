@@ -1,0 +1,82 @@
+// The winter's timber on its way from the landing to the mill.
+import random { Rng }
+import ./current
+import ./pile
+import ./river { River }
+import ./timber { Length, Timber, board_feet }
+
+// The winter's cut, as how many logs there are of each length.
+const winter_cut: [(Length, Int)] = [(3, 36), (4, 40), (5, 26), (6, 8)]
+
+// The chance on each tick that the landing rolls in another log.
+const launch_chance = 0.22
+
+pub type Drive {
+  pub readonly river: River,
+  pub readonly afloat: List<Timber>,
+  // The logs that are still stacked at the landing.
+  pub readonly stacked: List<Length>,
+  // In board feet: all the timber that there is, and what has reached the mill.
+  pub readonly cut: Int,
+  pub readonly delivered: Int = 0,
+  next_id: Int,
+  rng: Rng,
+}
+
+pub fn Drive.new(
+  take river: River,
+  take afloat: List<Timber>,
+  take stacked: List<Length>,
+  rng: Rng,
+) -> Drive {
+  cut = afloat.sum(log => board_feet(log.length)) + stacked.sum(length => board_feet(length))
+  next_id = afloat.map(log => log.id + 1).max() else 0
+  Drive { river, afloat, stacked, cut, next_id, rng }
+}
+
+pub fn Drive.generate(seed: Int) -> Drive {
+  var rng = random.new(seed)
+  var stacked = winter_cut.flat_map(((length, count)) => List.filled(count, length))
+  rng.shuffle(edit stacked)
+  river = River.generate(edit rng)
+  Drive.new(river, [], stacked, rng)
+}
+
+pub fn Drive.is_finished(self) -> Bool { @afloat.is_empty() and @stacked.is_empty() }
+
+pub fn Drive.tick(edit self) {
+  is_held = pile.held(@river, @afloat)
+  for at in 0..@afloat.size {
+    if not is_held[at] { @drift(at) }
+  }
+
+  for at in reverse 0..@afloat.size {
+    if @afloat[at].bottom() >= @river.boom_row() { @deliver(at) }
+  }
+
+  if @rng.chance(launch_chance) { @launch() }
+}
+
+fn Drive.drift(edit self, at: Size) {
+  @afloat[at].progress += current.speed(@river, @afloat[at])
+  if @afloat[at].progress < 100 { return }
+
+  @afloat[at].progress -= 100
+  @afloat[at] = current.next_place(@river, @afloat, @afloat[at], edit @rng)
+}
+
+fn Drive.deliver(edit self, at: Size) { @delivered += board_feet(@afloat.remove(at).length) }
+
+// Rolls the next log in below the dam, unless another is in the way.
+fn Drive.launch(edit self) {
+  length = @stacked.last() else return
+  row = @river.rows[1]
+  var log = Timber { id: @next_id, x: row.left, y: 1, lie: :across, length }
+  if not log.is_big_pine() and @rng.chance(0.25) { log.lie = :along }
+  log.x += @rng.between(0, row.right - log.right())
+  if not current.has_room(@afloat, log) or not current.is_in_open_water(@river, log) { return }
+
+  _ = @stacked.pop()
+  @afloat.push(log)
+  @next_id += 1
+}

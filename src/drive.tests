@@ -1,0 +1,77 @@
+import ./pictures { drive_in, letters, two_rocks, with_run_out }
+
+fn Drive.run(edit self, ticks: Int) {
+  for _ in 0..ticks { @tick() }
+}
+
+fn Drive.held_letters(self) -> Text {
+  letters(
+    pile.piles(@river, @afloat).flat_map(found => found.members).sorted().map(at => @afloat[at])
+  )
+}
+
+test "a log drifts to the mill, and counts once" {
+  var drive = drive_in(with_run_out("#============#\n#...AAAA.....#"))
+  drive.run(20)
+  expect drive.afloat[0].y > 3 and drive.delivered == 0
+  drive.run(200)
+  expect drive.is_finished() and drive.delivered == 160
+}
+
+const above_a_rock = """
+  #============#
+  #...AAAAAA...#
+  #............#
+  #............#
+  #............#
+  #.....*......#
+  """
+
+test "the current takes an ordinary log around a rock, but a big pine wedges on it" {
+  var ordinary = drive_in(with_run_out(above_a_rock.replace("AAAAAA", ".AAAA.")))
+  ordinary.run(300)
+  expect ordinary.is_finished()
+
+  var big = drive_in(with_run_out(above_a_rock))
+  big.run(300)
+  expect big.held_letters() == "A" and big.afloat[0].y == 4
+}
+
+test "a pile stays put while loose logs go by" {
+  var drive = drive_in(two_rocks)
+  pile_before = copy drive.afloat[..5]
+  drive.run(200)
+  expect drive.afloat[..5] == pile_before and not drive.afloat.any(log => log.id == 6)
+}
+
+test "logs that crowd a funnel either get through or wedge" {
+  var drive = drive_in(with_run_out("""
+    #============#
+    #CCCCCCDDDDDD#
+    #AAAAAABBBBBB#
+    #............#
+    ##..........##
+    ###........###
+    ####......####
+    """))
+  drive.run(600)
+  expect drive.held_letters() == letters(drive.afloat)
+}
+
+type Seed = Int where 0 <= it < 100_000
+
+test "left alone, a drive jams, with its logs apart and all accounted for" (seed: Seed) {
+  var drive = Drive.generate(seed)
+  for _ in 0..30 {
+    drive.run(30)
+    for at, log in drive.afloat {
+      expect current.is_in_open_water(drive.river, log)
+      expect not drive.afloat[..at].any(other => other.overlaps(log))
+    }
+
+    on_the_way = drive.afloat.map(log => log.length) + drive.stacked
+    expect drive.delivered + on_the_way.sum(length => board_feet(length)) == drive.cut
+  }
+
+  expect pile.piles(drive.river, drive.afloat).any(found => found.is_jam())
+}

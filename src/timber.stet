@@ -1,0 +1,76 @@
+// One log, and what it touches.
+import ./grid { Cell, Coordinate }
+import ./river { River }
+
+pub type Length = Int where 3 <= it <= 6
+
+// A log lies across the current or along it.
+pub type Lie = across | along
+
+// `x` and `y` are the cell of its left or upstream end.
+pub data Timber {
+  id: Int,
+  x: Coordinate,
+  y: Coordinate,
+  lie: Lie,
+  length: Length,
+  // How far it has drifted toward its next move, in hundredths of a row.
+  progress: Int = 0,
+  // How many moves in a row it has hung back from running aground.
+  balks: Int = 0,
+}
+
+// A longer log is thicker too.
+pub fn board_feet(length: Length) -> Int { 10 * length * length }
+
+// The biggest pines are too heavy for the current to turn aside from rocks and sand.
+pub fn Timber.is_big_pine(self) -> Bool { @length == 6 }
+
+pub fn Timber.right(self) -> Int {
+  if @lie is :across { @x + @length - 1 } else { @x }
+}
+
+pub fn Timber.bottom(self) -> Int {
+  if @lie is :along { @y + @length - 1 } else { @y }
+}
+
+pub fn Timber.covers(self, cell: Cell) -> Bool {
+  @x <= cell.x <= @right() and @y <= cell.y <= @bottom()
+}
+
+// The cell that's `offset` cells from the log's left or upstream end.
+pub fn Timber.cell(self, offset: Int) -> Cell {
+  if @lie is :across { Cell { x: @x + offset, y: @y } } else { Cell { x: @x, y: @y + offset } }
+}
+
+fn Timber.shares_a_column(self, other: Timber) -> Bool {
+  @x <= other.right() and other.x <= @right()
+}
+
+pub fn Timber.overlaps(self, other: Timber) -> Bool {
+  @shares_a_column(other) and @y <= other.bottom() and other.y <= @bottom()
+}
+
+// Whether the current presses this log against `other`. Lying side by side doesn't count.
+pub fn Timber.rests_on(self, other: Timber) -> Bool {
+  other.y == @bottom() + 1 and @shares_a_column(other)
+}
+
+// Whether the current presses it against rock, sand or bank.
+pub fn Timber.is_aground(self, river: River) -> Bool {
+  for x in @x..=@right() {
+    if river.terrain(x, @bottom() + 1).stops_logs { return true }
+  }
+
+  false
+}
+
+pub fn Timber.moved(self, dx: Int, dy: Int) -> Timber { Timber { ..self, x: @x + dx, y: @y + dy } }
+
+// The log after a quarter turn about its cell at `pivot`.
+pub fn Timber.turned(self, pivot: Int) -> Timber {
+  match @lie {
+    :across => Timber { ..self, lie: :along, x: @x + pivot, y: @y - pivot }
+    :along => Timber { ..self, lie: :across, x: @x - pivot, y: @y + pivot }
+  }
+}

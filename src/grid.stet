@@ -9,3 +9,14 @@ pub table Side | dx: Int {
   left         | -1
   right        | 1
 }
+
+pub table Direction | dx: Int | dy: Int {
+  left              | -1      | 0
+  up                | 0       | -1
+  down              | 0       | 1
+  right             | 1       | 0
+}
+
+pub fn Cell.toward(self, direction: Direction, distance: Int) -> Cell {
+  Cell { x: @x + direction.dx * distance, y: @y + direction.dy * distance }
+}

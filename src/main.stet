@@ -6,7 +6,7 @@ import io
 import screen_io { ScreenIo }
 import terminal
 import extra/term_ui as ui
-import ./drive { Drive }
+import ./game { Game }
 import ./view
 
 // Bring a winter's timber down the river to the mill.
@@ -20,7 +20,7 @@ Options is cli.Cli { river as "--river N" }
 const time_to_stop = 5s
 
 // Takes over the terminal, runs the view until it ends, and then puts the terminal back.
-fn run_on_screen(edit app: Drive) -> ui.Ending {
+fn run_on_screen(edit app: Game) -> ui.Ending {
   (ending, received) = terminal.full_screen(time_to_stop, screen => with ScreenIo = screen.io() {
     ui.run(edit app, (edit draft, edit provider) => with ui.View = edit provider {
       view.show(edit draft)
@@ -34,7 +34,7 @@ fn run_on_screen(edit app: Drive) -> ui.Ending {
 
 fn main() -> u8 {
   options = cli.read<Options>("logdrive") catch e { return cli.report(e) }
-  var app = Drive.generate(options.river else u32(Random.below(100_000)))
+  var app = Game.generate(options.river else u32(Random.below(100_000)))
   ending = run_on_screen(edit app) catch e {
     return io.report(1, "logdrive: can't use the terminal: {e}")
   }

@@ -1,6 +1,7 @@
 // Draws the river from above. Everything has a shape as well as a color, so that the game can be
 // played without color.
 import extra/tui { Color, Frame, Style }
+import ./driver { Spot }
 import ./grid { Cell }
 import ./river { River, map_width }
 import ./timber { Timber }
@@ -129,4 +130,17 @@ fn draw_log(edit frame: Frame, camera: Camera, log: Timber, style: Style) {
     glyph = if offset == 0 { first } else if offset == log.length - 1 { last } else { middle }
     camera.put(edit frame, cell.x, cell.y, glyph, style)
   }
+}
+
+pub fn draw_driver(edit frame: Frame, camera: Camera, spot: Spot, ticks: Int) {
+  is_beat = ticks / 2 % 2 == 0
+  dry = Style { color: :numbered(16), background: :numbered(231), bold: true }
+  wet = Style { color: :numbered(16), background: :numbered(123), bold: true }
+  (glyph, style) = match spot.footing {
+    :ground | :log(_, _) => ("@_/", dry)
+    :swimming(_) => (if is_beat { "@~~" } else { "~~@" }, wet)
+    :shivering(_) => (if is_beat { "@ ;" } else { "; @" }, wet)
+  }
+
+  camera.put(edit frame, spot.cell.x, spot.cell.y, glyph, style)
 }

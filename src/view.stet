@@ -1,19 +1,33 @@
 // What the screen shows, and what each key does.
 import extra/term_ui as ui
-import ./drive { Drive }
-import ./grid { Cell }
+import extra/tui { Frame, Key }
+import ./game { Game, ticks_per_second }
+import ./grid { Direction }
 import ./scene { Camera }
 
-const tick = 100ms
+table hop_keys(direction: Direction) -> [Key; 2] {
+  :left  => [:left, :char('h')]
+  :up    => [:up, :char('k')]
+  :down  => [:down, :char('j')]
+  :right => [:right, :char('l')]
+}
 
 // This runs again after every key or timer, so it changes the state only inside a handler.
-pub fn show(edit drive: Drive) {
-  if ui.every("tick", tick) { drive.tick() }
-  if ui.is_pressed(:char('q')) { ui.quit() }
+pub fn show(edit game: Game) {
+  if ui.every("tick", 1s / ticks_per_second) { game.tick() }
+  for direction in Direction.all {
+    for key in hop_keys(direction) {
+      if ui.is_pressed(key) { game.hop(direction) }
+    }
+  }
 
-  ui.canvas((edit frame) => {
-    camera = Camera.new(frame, drive.river, Cell { x: 18, y: 52 })
-    scene.draw_river(edit frame, camera, drive.river, 0)
-    scene.draw_logs(edit frame, camera, drive.afloat)
-  })
+  if ui.is_pressed(:char('q')) { ui.quit() }
+  ui.canvas((edit frame) => draw_scene(edit frame, game))
+}
+
+fn draw_scene(edit frame: Frame, game: Game) {
+  camera = Camera.new(frame, game.drive.river, game.driver.spot.cell)
+  scene.draw_river(edit frame, camera, game.drive.river, game.ticks)
+  scene.draw_logs(edit frame, camera, game.drive.afloat)
+  scene.draw_driver(edit frame, camera, game.driver.spot, game.ticks)
 }

@@ -1,15 +1,51 @@
 // A Session runs the view with no terminal.
+import random
 
-fn screen(columns: Int, rows: Int) -> Text {
-  var drive = Drive.generate(1), session = ui.Session.new((columns, rows))
-  for _ in 0..300 { drive.tick() }
-  session.render((edit provider) => with ui.View = edit provider { show(edit drive) }).text()
+fn render(edit session: ui.Session, edit game: Game) -> Frame {
+  session.render((edit provider) => with ui.View = edit provider { show(edit game) })
 }
 
-test "the screen shows the river, its rocks, the woods and the logs" {
-  for glyph in ["~", "▟▙", "▲", "(══"] { expect screen(80, 24).contains(glyph) }
+test "the screen shows the river, the woods, the logs and the driver" {
+  var game = Game.generate(1), session = ui.Session.new((80, 24))
+  text = render(edit session, edit game).text()
+  for glyph in ["~", "▲", "(══", "@"] { expect text.contains(glyph) }
 }
 
-test "a screen of any size can be drawn" (columns: u8, rows: u8) {
-  _ = screen(Int(columns), Int(rows))
+test "the river moves in real time" {
+  var game = Game.generate(1), session = ui.Session.new((80, 24))
+  for _ in 0..=10 {
+    _ = render(edit session, edit game)
+    session.advance(100ms)
+  }
+
+  expect game.ticks == 10
+}
+
+test "the driver is in view on a screen of any size" (columns: u8, rows: u8) {
+  var game = Game.generate(1), session = ui.Session.new((Int(columns), Int(rows)))
+  text = render(edit session, edit game).text()
+  if columns >= 10 and rows >= 6 { expect text.contains("@") }
+}
+
+// The wood and the driver are read off the screen, and not from the game. The key arrives up to 5
+// ticks after the frame that the player went by.
+test "a hop at wood on the screen never dunks, even if the key comes late" (seed: u16) {
+  var game = Game.generate(seed), session = ui.Session.new((80, 24)), rng = random.new(seed)
+  for _ in 0..60 {
+    lines = render(edit session, edit game).text().lines().map(line => line.char_list())
+    y = lines.find_where(line => line.has('@')) else panic("the driver is in view")
+    x = lines[y].find('@') else panic("that line has the driver")
+    direction = Direction.all[rng.below(4)]
+    sees_wood = [1, 2, 3].any(distance => {
+      line = lines.get(y + direction.dy * distance) else return false
+      line.get(x + 2 * direction.dx * distance) is some(char) and "(═╭│╰".char_list().has(char)
+    })
+
+    for _ in 0..rng.below(6) { game.tick() }
+    if sees_wood {
+      session.send_event(:key(hop_keys(direction)[rng.below(2)], :plain))
+      _ = render(edit session, edit game)
+      expect game.driver.dunkings == 0
+    }
+  }
 }

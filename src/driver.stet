@@ -1,0 +1,137 @@
+// The river driver: where the player's feet are, and where a hop takes them.
+import ./grid { Cell, Direction }
+import ./river { River, hop_reach, map_width }
+import ./timber { Timber }
+
+// For how many ticks a hop still goes by a picture that has left the screen. The logs can move
+// between the eye and the finger, and that mustn't dunk anyone.
+const grace_ticks = 5
+
+const stroke_ticks = 3
+const shiver_ticks = 20
+
+// `ticks` counts down to the next stroke, or to being able to move again.
+pub type Footing = ground | log(id: Int, offset: Int) | swimming(ticks: Int) | shivering(ticks: Int)
+
+pub data Spot { cell: Cell, footing: Footing }
+
+pub type Hop = landed | balked | dunked
+
+pub type Driver {
+  pub readonly spot: Spot,
+  pub readonly dunkings: Int = 0,
+  // Where the logs were on each of the last few ticks, newest first.
+  glimpses: List<List<Timber>> = [],
+}
+
+pub fn Driver.new(river: River, logs: [Timber], cell: Cell) -> Driver {
+  Driver { spot: spot_at(river, logs, cell) else panic("a driver starts on wood or ground") }
+}
+
+pub fn Driver.can_act(self) -> Bool { @spot.footing is :ground | :log(_, _) }
+
+// What there is to stand on at `cell`. Wood is on top of anything else.
+fn spot_at(river: River, logs: [Timber], cell: Cell) -> Spot? {
+  if logs.first_where(log => log.covers(cell)) is some(log) {
+    return Spot { cell, footing: :log(log.id, cell.x - log.x + cell.y - log.y) }
+  }
+
+  is_firm = river.contains(cell) and river.terrain(cell.x, cell.y) is not :water
+  if is_firm { Spot { cell, footing: :ground } } else { none }
+}
+
+// The same footing, with the logs where `logs` has them. It's none if its log isn't there.
+fn Spot.among(self, logs: [Timber]) -> Spot? {
+  :log(id, offset) = @footing else return self
+  log = try logs.first_where(log => log.id == id)
+  Spot { cell: log.cell(offset), footing: @footing }
+}
+
+// A hop comes down on the nearest wood or ground.
+fn landing(river: River, logs: [Timber], from: Cell, direction: Direction) -> Spot? {
+  for distance in 1..=hop_reach {
+    if spot_at(river, logs, from.toward(direction, distance)) is some(spot) { return spot }
+  }
+
+  none
+}
+
+// On the bank, up and down follow the shore, so that a held key doesn't run off a bend.
+fn along_the_shore(river: River, from: Cell, dy: Int) -> Spot? {
+  row = river.rows[from.y]
+  next = try river.rows.get(from.y + dy)
+  side = row.nearer_side(from.x)
+  x = (from.x + next.shore(side) - row.shore(side)).clamp(0, map_width - 1)
+  Spot { cell: Cell { x, y: from.y + dy }, footing: :ground }
+}
+
+// Where a hop would land, going by the river as it is now.
+pub fn Driver.aim(self, river: River, logs: [Timber], direction: Direction) -> Spot? {
+  from = @spot.cell
+  if @spot.footing is :ground and river.terrain(from.x, from.y) is :bank and direction.dy != 0 {
+    return along_the_shore(river, from, direction.dy)
+  }
+
+  landing(river, logs, from, direction)
+}
+
+// Where a hop would have landed a moment ago.
+fn Driver.late_aim(self, river: River, direction: Direction) -> Spot? {
+  for seen in @glimpses {
+    from = @spot.among(seen) else continue
+    if landing(river, seen, from.cell, direction) is some(spot) { return spot }
+  }
+
+  none
+}
+
+// Firm ground gives time to look before leaping, so only a hop from a log can end in the water.
+pub fn Driver.hop(edit self, river: River, logs: [Timber], direction: Direction) -> Hop {
+  if not @can_act() { return :balked }
+
+  if (@aim(river, logs, direction) else @late_aim(river, direction)) is some(aimed) {
+    @spot = aimed.among(logs) else return :balked
+    return :landed
+  }
+
+  if @spot.footing is :ground { return :balked }
+  splash = @spot.cell.toward(direction, 1)
+  if not river.contains(splash) { return :balked }
+  @fall_in(splash)
+  :dunked
+}
+
+fn Driver.fall_in(edit self, cell: Cell) {
+  @spot = Spot { cell, footing: :swimming(stroke_ticks) }
+  @dunkings += 1
+}
+
+// Call this before the logs move.
+pub fn Driver.glimpse(edit self, logs: [Timber]) {
+  @glimpses.insert(0, copy logs)
+  @glimpses.truncate(grace_ticks)
+}
+
+// Keeps the driver on a log that has moved. When it goes under the boom, the driver steps up.
+pub fn Driver.ride(edit self, river: River, logs: [Timber]) {
+  on_the_boom = Spot { cell: Cell { x: @spot.cell.x, y: river.boom_row() }, footing: :ground }
+  @spot = @spot.among(logs) else on_the_boom
+}
+
+pub fn Driver.tick(edit self, river: River) {
+  match @spot.footing {
+    :ground | :log(_, _) => {}
+    :swimming(0) => @swim(river)
+    :swimming(ticks) => @spot.footing = :swimming(ticks - 1)
+    :shivering(0) => @spot.footing = :ground
+    :shivering(ticks) => @spot.footing = :shivering(ticks - 1)
+  }
+}
+
+// A swimmer makes for the nearer bank, and climbs out on the first firm ground.
+fn Driver.swim(edit self, river: River) {
+  edit cell = @spot.cell
+  if river.terrain(cell.x, cell.y) is :water { cell.x += river.rows[cell.y].nearer_side(cell.x).dx }
+  is_out = river.terrain(cell.x, cell.y) is not :water
+  @spot.footing = if is_out { :shivering(shiver_ticks) } else { :swimming(stroke_ticks) }
+}

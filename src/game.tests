@@ -1,0 +1,74 @@
+import ./pictures { drive_in, two_rocks, with_run_out }
+
+fn game_in(picture: Str, x: Int, y: Int) -> Game { Game.new(drive_in(picture), Cell { x, y }) }
+
+fn Game.run(edit self, ticks: Int) {
+  for _ in 0..ticks { @tick() }
+}
+
+fn Game.place(self) -> (Int, Int) { (@driver.spot.cell.x, @driver.spot.cell.y) }
+
+test "a hop steps along a log, or clears two cells of water" {
+  var game = game_in(two_rocks, 4, 6)
+  game.hop(:right)
+  expect game.place() == (5, 6)
+  game.hop(:right)
+  expect game.place() == (7, 6)
+  game.hop(:up)
+  game.hop(:down)
+  game.hop(:left)
+  game.hop(:left)
+  game.hop(:up)
+  game.hop(:up)
+  expect game.place() == (4, 2) and game.driver.dunkings == 0
+}
+
+test "a hop from a log into open water is a dunking, and the driver swims to the bank" {
+  var game = game_in(two_rocks, 9, 6)
+  game.hop(:down)
+  expect game.driver.spot.footing is :swimming(_) and game.driver.dunkings == 1
+
+  game.hop(:up)
+  expect game.place() == (9, 7)
+  game.run(50)
+  expect game.place() == (11, 7) and game.driver.can_act()
+}
+
+test "nobody leaps from firm ground into open water, or off the map" {
+  var game = game_in(two_rocks, 0, 11)
+  game.hop(:right)
+  game.hop(:left)
+  expect game.place() == (0, 11) and game.driver.can_act()
+}
+
+test "on the bank, up and down follow the shore" {
+  var game = game_in("###....#\n##.....#\n#......#\n##.....#", 2, 0)
+  for place in [(1, 1), (0, 2), (1, 3), (1, 3)] {
+    game.hop(:down)
+    expect game.place() == place
+  }
+}
+
+test "a log carries the driver to the mill, where the driver steps onto the boom" {
+  var game = game_in(with_run_out("#============#\n#....AAAA....#"), 6, 1)
+  game.run(30)
+  expect game.drive.afloat[0].covers(game.driver.spot.cell) and game.place().1 > 5
+  game.run(200)
+  expect game.place().1 == game.drive.river.boom_row() and game.driver.can_act()
+}
+
+test "a hop catches a log that has just drifted out of reach" {
+  var game = game_in(
+    with_run_out("#============#\n#....AAAA....#\n#.....*......#\n#............#\n#....BBBB....#"),
+    5,
+    1,
+  )
+  while game.drive.afloat[1].y == 4 { game.tick() }
+  game.hop(:down)
+  expect game.driver.spot.footing is :log(1, _)
+    and game.drive.afloat[1].covers(game.driver.spot.cell)
+}
+
+test "a game starts on a log" (seed: u32) {
+  expect Game.generate(seed).driver.spot.footing is :log(_, _)
+}

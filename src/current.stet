@@ -12,8 +12,11 @@ const look_aside = 8
 // could block each other in a funnel forever, with no key log to free.
 const patience = 12
 
+const running_speed = 55
+
 // In hundredths of a row for each tick. Narrow water is fast, and so is midstream.
 pub fn speed(river: River, log: Timber) -> Int {
+  if log.is_running() { return running_speed + 3 * (log.id % 4) }
   row = river.rows[log.y]
   from_middle = ((log.x + log.right()) / 2 - row.middle()).abs()
   12 + 280 / row.width() - 12 * from_middle / row.width() + log.id % 4
@@ -39,10 +42,16 @@ pub fn is_in_open_water(river: River, log: Timber) -> Bool {
   log.y > 0 and not meets(river, log, 0, terrain => terrain.stops_logs)
 }
 
+// A run ends only in open water, so that a freed log can't fall back on what it was pried off.
+pub fn has_run_out(river: River, log: Timber) -> Bool {
+  :running(past_row) = log.motion else return false
+  log.y > past_row and not meets(river, log, 2, terrain => terrain.stops_logs)
+}
+
 // Whether the next `rows` are clear of all that this log is steered around.
 fn is_lane_clear(river: River, log: Timber, rows: Int) -> Bool {
   not meets(river, log, rows, terrain => {
-    if log.is_big_pine() { terrain is :bank } else { terrain.stops_logs }
+    if log.is_big_pine() or log.is_running() { terrain is :bank } else { terrain.stops_logs }
   })
 }
 
@@ -88,16 +97,27 @@ fn swerves(river: River, log: Timber, edit rng: Rng) -> List<Timber> {
   if is_lane_clear(river, wander, look_ahead) { [wander] } else { [] }
 }
 
+// A run can carry a log up onto the ground, and from there it slides back toward midstream.
+fn slide_off(river: River, logs: [Timber], log: Timber) -> Timber {
+  for dx in [toward_middle(river, log), 0] {
+    slid = Timber { ..log.moved(dx, 1), balks: 0 }
+    if has_room(logs, slid) { return slid }
+  }
+
+  log
+}
+
 // Where a log that nothing holds goes next, which may be where it is.
 pub fn next_place(river: River, logs: [Timber], log: Timber, edit rng: Rng) -> Timber {
   ahead = Timber { ..log.moved(0, 1), balks: 0 }
   can_go_ahead = has_room(logs, ahead)
   if can_go_ahead and log.balks >= patience { return ahead }
+  if not is_lane_clear(river, log, 0) { return slide_off(river, logs, log) }
 
   balks = if can_go_ahead { log.balks + 1 } else { log.balks }
   for swerve in swerves(river, log, edit rng) {
-    is_safe = is_in_open_water(river, swerve) and is_lane_clear(river, swerve, 1)
-    if is_safe and has_room(logs, swerve) {
+    can_float = if log.is_running() { swerve.y > 0 } else { is_in_open_water(river, swerve) }
+    if can_float and is_lane_clear(river, swerve, 1) and has_room(logs, swerve) {
       return Timber { ..swerve, balks: if swerve.y > log.y { 0 } else { balks } }
     }
   }

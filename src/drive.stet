@@ -11,6 +11,15 @@ const winter_cut: [(Length, Int)] = [(3, 36), (4, 40), (5, 26), (6, 8)]
 // The chance on each tick that the landing rolls in another log.
 const launch_chance = 0.22
 
+// How long a pried log groans before it goes, and how far below it the pile then runs.
+const loosening_ticks = 15
+const run_rows = 14
+
+// `let_go` has how many logs were released, including the one that was pried.
+pub type Event = let_go(Int)
+
+pub type Pry = gave | pinned | already_free
+
 pub type Drive {
   pub readonly river: River,
   pub readonly afloat: List<Timber>,
@@ -44,9 +53,22 @@ pub fn Drive.generate(seed: Int) -> Drive {
 
 pub fn Drive.is_finished(self) -> Bool { @afloat.is_empty() and @stacked.is_empty() }
 
-pub fn Drive.tick(edit self) {
+pub fn Drive.tick(edit self) -> List<Event> {
+  var events = List<Event>()
+  for at in 0..@afloat.size {
+    :loosening(ticks) = @afloat[at].motion else continue
+    if ticks > 1 {
+      @afloat[at].motion = :loosening(ticks - 1)
+    } else {
+      events.push(:let_go(@let_go(at)))
+    }
+  }
+
   is_held = pile.held(@river, @afloat)
   for at in 0..@afloat.size {
+    // A run also ends when it fetches up against another pile.
+    has_stopped = is_held[at] and @afloat[at].is_running()
+    if has_stopped or current.has_run_out(@river, @afloat[at]) { @afloat[at].motion = :floating }
     if not is_held[at] { @drift(at) }
   }
 
@@ -55,6 +77,33 @@ pub fn Drive.tick(edit self) {
   }
 
   if @rng.chance(launch_chance) { @launch() }
+  events
+}
+
+// Any wedged log can be pried, whether or not it's the key.
+pub fn Drive.pry(edit self, at: Size) -> Pry {
+  if not pile.held(@river, @afloat)[at] { return :already_free }
+  if not pile.is_wedged(@river, @afloat, at) { return :pinned }
+  if @afloat[at].motion is :floating { @afloat[at].motion = :loosening(loosening_ticks) }
+  :gave
+}
+
+// Lifts one log off the ground, and sets running whatever is no longer held. Returns how many.
+fn Drive.let_go(edit self, key: Size) -> Int {
+  was_held = pile.held(@river, @afloat)
+  running = timber.Motion.running(@afloat[key].bottom() + run_rows)
+  @afloat[key].motion = running
+
+  is_held = pile.held(@river, @afloat)
+  var released = 0
+  for at in 0..@afloat.size {
+    if was_held[at] and not is_held[at] {
+      @afloat[at].motion = running
+      released += 1
+    }
+  }
+
+  released
 }
 
 fn Drive.drift(edit self, at: Size) {

@@ -1,7 +1,7 @@
 import ./pictures { drive_in, letters, two_rocks, with_run_out }
 
 fn Drive.run(edit self, ticks: Int) {
-  for _ in 0..ticks { @tick() }
+  for _ in 0..ticks { _ = @tick() }
 }
 
 fn Drive.held_letters(self) -> Text {
@@ -74,4 +74,56 @@ test "left alone, a drive jams, with its logs apart and all accounted for" (seed
   }
 
   expect pile.piles(drive.river, drive.afloat).any(found => found.is_jam())
+}
+
+fn Drive.running_letters(self) -> Text { letters(@afloat.filter(log => log.is_running())) }
+
+// Pries a log, and returns what happens when it goes.
+fn Drive.free(edit self, at: Size) -> List<Event> {
+  expect @pry(at) == :gave
+  @run(loosening_ticks - 1)
+  expect @running_letters() == ""
+  @tick()
+}
+
+test "freeing a log releases just the logs that it was holding" {
+  picture = with_run_out("""
+    #============#
+    #.EEE...FFF..#
+    #.CCC.DDDD...#
+    #..AAAA.BBB..#
+    #...*....*...#
+    """)
+
+  // D rests on both A and B, so it stays, with F, until both have gone.
+  var drive = drive_in(picture)
+  expect drive.free(0) == [:let_go(3)]
+  expect drive.running_letters() == "ACE" and drive.held_letters() == "BDF"
+  drive.run(200)
+  expect letters(drive.afloat) == "BDF" and drive.delivered == 160 + 90 + 90
+
+  expect drive.free(0) == [:let_go(3)]
+  drive.run(200)
+  expect drive.is_finished() and drive.delivered == drive.cut
+}
+
+test "a log that rests on others can't be pried, and a loose one needn't be" {
+  var drive = drive_in(two_rocks)
+  expect drive.pry(3) == :pinned and drive.pry(6) == :already_free
+  drive.run(50)
+  expect drive.held_letters().starts_with("ABCDE")
+}
+
+test "a log that's wedged on the bank comes free, even with another pile hemming it in" {
+  var drive = drive_in(with_run_out("""
+    #============#
+    #AAAAB.......#
+    ##...B.......#
+    ###..B.......#
+    ###..B.......#
+    ###..*.......#
+    """))
+  expect drive.free(0) == [:let_go(1)]
+  drive.run(300)
+  expect letters(drive.afloat) == "B"
 }

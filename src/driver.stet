@@ -7,6 +7,9 @@ import ./timber { Timber }
 // between the eye and the finger, and that mustn't dunk anyone.
 const grace_ticks = 5
 
+// How long the driver can keep their feet on a running log. Each hop starts this again.
+pub const full_balance = 15
+
 const stroke_ticks = 3
 const shiver_ticks = 20
 
@@ -19,6 +22,7 @@ pub type Hop = landed | balked | dunked
 
 pub type Driver {
   pub readonly spot: Spot,
+  pub readonly balance: Int = full_balance,
   pub readonly dunkings: Int = 0,
   // Where the logs were on each of the last few ticks, newest first.
   glimpses: List<List<Timber>> = [],
@@ -91,6 +95,7 @@ pub fn Driver.hop(edit self, river: River, logs: [Timber], direction: Direction)
 
   if (@aim(river, logs, direction) else @late_aim(river, direction)) is some(aimed) {
     @spot = aimed.among(logs) else return :balked
+    @balance = full_balance
     return :landed
   }
 
@@ -118,9 +123,17 @@ pub fn Driver.ride(edit self, river: River, logs: [Timber]) {
   @spot = @spot.among(logs) else on_the_boom
 }
 
-pub fn Driver.tick(edit self, river: River) {
+// The position in `logs` of the log that the driver is on.
+pub fn Driver.underfoot(self, logs: [Timber]) -> Size? {
+  if @can_act() { logs.find_where(log => log.covers(@spot.cell)) } else { none }
+}
+
+pub fn Driver.tick(edit self, river: River, logs: [Timber]) {
+  is_rolling = @spot.footing is :log(id, _) and logs.any(log => log.id == id and log.is_running())
+  @balance = if is_rolling { @balance - 1 } else { full_balance }
   match @spot.footing {
-    :ground | :log(_, _) => {}
+    :ground => {}
+    :log(_, _) => if @balance < 0 { @fall_in(@spot.cell) }
     :swimming(0) => @swim(river)
     :swimming(ticks) => @spot.footing = :swimming(ticks - 1)
     :shivering(0) => @spot.footing = :ground

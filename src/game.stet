@@ -8,10 +8,25 @@ pub const ticks_per_second = 10
 // The drive has been under way for this long when the player joins it.
 const head_start_ticks = 150
 
+const notice_ticks = 50
+
+// What has just happened, for the view to put into words.
+pub type Notice =
+  | missed
+  | thrown
+  | no_log_underfoot
+  | already_free
+  | pinned
+  | gave
+  | freed_one
+  | hauled(logs: Int)
+
 pub type Game {
   pub readonly drive: Drive,
   pub readonly driver: Driver,
   pub readonly ticks: Int = 0,
+  // The latest notice, and the tick when it was given.
+  told: (Notice, Int)? = none,
 }
 
 pub fn Game.new(take drive: Drive, start: Cell) -> Game {
@@ -22,7 +37,7 @@ pub fn Game.new(take drive: Drive, start: Cell) -> Game {
 // The driver starts on a log near the head of the drive.
 pub fn Game.generate(seed: Int) -> Game {
   var drive = Drive.generate(seed)
-  for _ in 0..head_start_ticks { drive.tick() }
+  for _ in 0..head_start_ticks { _ = drive.tick() }
 
   log = drive.afloat.get(drive.afloat.size / 4) else panic("the head start launches some logs")
   start = log.cell(1)
@@ -32,11 +47,36 @@ pub fn Game.generate(seed: Int) -> Game {
 pub fn Game.tick(edit self) {
   @ticks += 1
   @driver.glimpse(@drive.afloat)
-  @drive.tick()
+  for event in @drive.tick() {
+    match event {
+      :let_go(count) => @tell(if count > 1 { :hauled(count) } else { :freed_one })
+    }
+  }
+
   @driver.ride(@drive.river, @drive.afloat)
-  @driver.tick(@drive.river)
+  was_dry = @driver.can_act()
+  @driver.tick(@drive.river, @drive.afloat)
+  if was_dry and not @driver.can_act() { @tell(:thrown) }
 }
 
 pub fn Game.hop(edit self, direction: Direction) {
-  _ = @driver.hop(@drive.river, @drive.afloat, direction)
+  if @driver.hop(@drive.river, @drive.afloat, direction) is :dunked { @tell(:missed) }
+}
+
+fn Game.tell(edit self, notice: Notice) { @told = (notice, @ticks) }
+
+pub fn Game.notice(self) -> Notice? {
+  (notice, told_at) = try @told
+  if @ticks - told_at < notice_ticks { notice } else { none }
+}
+
+// Prying takes the driver's whole weight, so it's done from the log itself.
+pub fn Game.pry(edit self) {
+  if not @driver.can_act() { return }
+  at = @driver.underfoot(@drive.afloat) else return @tell(:no_log_underfoot)
+  @tell(match @drive.pry(at) {
+    :gave => :gave
+    :pinned => :pinned
+    :already_free => :already_free
+  })
 }

@@ -72,3 +72,59 @@ test "a hop catches a log that has just drifted out of reach" {
 test "a game starts on a log" (seed: u32) {
   expect Game.generate(seed).driver.spot.footing is :log(_, _)
 }
+
+const small_jam = """
+  #============#
+  #.CCCC.......#
+  #...BBBB.....#
+  #.....AAAA...#
+  #......*..o..#
+  """
+
+test "a driver who pries the key log and runs for the bank stays dry" {
+  var game = game_in(with_run_out(small_jam), 6, 3)
+  game.pry()
+  expect game.notice() == :gave
+  for direction in [Direction.up, :left, :left, :up, :left, :left, :left] {
+    game.run(2)
+    game.hop(direction)
+  }
+
+  game.run(2)
+  expect game.notice() == :hauled(3)
+  game.run(200)
+  expect game.driver.dunkings == 0 and game.drive.is_finished() and game.notice() is none
+}
+
+test "a running log throws a driver who stands still, but not one who keeps stepping" {
+  var still = game_in(with_run_out(small_jam), 7, 3), nimble = copy still
+  still.pry()
+  still.run(35)
+  expect still.driver.dunkings == 1 and still.notice() == :thrown
+
+  nimble.pry()
+  while not nimble.drive.is_finished() {
+    nimble.run(driver.full_balance)
+    log = nimble.drive.afloat.first_where(log => log.id == 0) else break
+    is_at_start = nimble.driver.spot.cell == log.cell(0)
+    if log.lie is :across {
+      nimble.hop(if is_at_start { :right } else { :left })
+    }
+
+    if log.lie is :along {
+      nimble.hop(if is_at_start { :down } else { :up })
+    }
+  }
+
+  expect nimble.driver.dunkings == 0
+}
+
+test "prying needs a wedged log underfoot" {
+  var game = game_in(small_jam + "\n#============#", 7, 4)
+  game.pry()
+  expect game.notice() == :no_log_underfoot
+  game.hop(:up)
+  game.hop(:up)
+  game.pry()
+  expect game.notice() == :pinned
+}

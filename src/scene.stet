@@ -101,8 +101,19 @@ fn woods_look(x: Int, y: Int) -> (Str, Style) {
   (glyph, Style { color, background: forest_green })
 }
 
-pub fn draw_logs(edit frame: Frame, camera: Camera, logs: [Timber]) {
-  for log in logs { draw_log(edit frame, camera, log, bark(log)) }
+pub fn draw_logs(edit frame: Frame, camera: Camera, logs: [Timber], ticks: Int) {
+  for log in logs {
+    var style = bark(log)
+    if log.motion is :loosening(_) { style.reverse = ticks / 2 % 2 == 0 }
+    if log.is_running() { style = Style { ..style, color: :numbered(231), bold: true } }
+    draw_log(
+      edit frame,
+      camera,
+      log,
+      style,
+      is_rolling: log.is_running() and (ticks / 2 + log.id) % 2 == 0,
+    )
+  }
 }
 
 // Neighbors mostly differ in shade, which helps to tell them apart in a pile.
@@ -119,8 +130,10 @@ fn bark(log: Timber) -> Style {
 }
 
 // A log is painted on exactly the cells that it covers, so any wood that shows can be stood on.
-fn draw_log(edit frame: Frame, camera: Camera, log: Timber, style: Style) {
+fn draw_log(edit frame: Frame, camera: Camera, log: Timber, style: Style, is_rolling: Bool) {
   (first, middle, last) = match log.lie {
+    :across if is_rolling => ("(≈≈", "≈≈≈", "≈≈)")
+    :along if is_rolling => ("╭─╮", "┊ ┊", "╰─╯")
     :across => ("(══", "═══", "══)")
     :along => ("╭─╮", "│ │", "╰─╯")
   }

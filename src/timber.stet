@@ -7,6 +7,10 @@ pub type Length = Int where 3 <= it <= 6
 // A log lies across the current or along it.
 pub type Lie = across | along
 
+// A log that's been pried is `loosening` for some ticks. Then it and all that it held are `running`
+// on the water that had backed up, which lifts them over the ground until they're past a row.
+pub type Motion = floating | loosening(ticks: Int) | running(past_row: Int)
+
 // `x` and `y` are the cell of its left or upstream end.
 pub data Timber {
   id: Int,
@@ -14,6 +18,7 @@ pub data Timber {
   y: Coordinate,
   lie: Lie,
   length: Length,
+  motion: Motion = :floating,
   // How far it has drifted toward its next move, in hundredths of a row.
   progress: Int = 0,
   // How many moves in a row it has hung back from running aground.
@@ -25,6 +30,8 @@ pub fn board_feet(length: Length) -> Int { 10 * length * length }
 
 // The biggest pines are too heavy for the current to turn aside from rocks and sand.
 pub fn Timber.is_big_pine(self) -> Bool { @length == 6 }
+
+pub fn Timber.is_running(self) -> Bool { @motion is :running(_) }
 
 pub fn Timber.right(self) -> Int {
   if @lie is :across { @x + @length - 1 } else { @x }
@@ -58,6 +65,7 @@ pub fn Timber.rests_on(self, other: Timber) -> Bool {
 
 // Whether the current presses it against rock, sand or bank.
 pub fn Timber.is_aground(self, river: River) -> Bool {
+  if @is_running() { return false }
   for x in @x..=@right() {
     if river.terrain(x, @bottom() + 1).stops_logs { return true }
   }

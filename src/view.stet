@@ -4,6 +4,7 @@ import extra/tui { Frame, Key }
 import ./game { Game, ticks_per_second }
 import ./grid { Direction }
 import ./scene { Camera }
+import ./wording
 
 table hop_keys(direction: Direction) -> [Key; 2] {
   :left  => [:left, :char('h')]
@@ -21,13 +22,15 @@ pub fn show(edit game: Game) {
     }
   }
 
+  if ui.is_pressed(:char(' ')) { game.pry() }
   if ui.is_pressed(:char('q')) { ui.quit() }
   ui.canvas((edit frame) => draw_scene(edit frame, game))
+  ui.label(if game.notice() is some(notice) { wording.notice(notice) } else { "" })
 }
 
 fn draw_scene(edit frame: Frame, game: Game) {
   camera = Camera.new(frame, game.drive.river, game.driver.spot.cell)
   scene.draw_river(edit frame, camera, game.drive.river, game.ticks)
-  scene.draw_logs(edit frame, camera, game.drive.afloat)
+  scene.draw_logs(edit frame, camera, game.drive.afloat, game.ticks)
   scene.draw_driver(edit frame, camera, game.driver.spot, game.ticks)
 }

@@ -2,6 +2,7 @@
 import ./drive { Drive }
 import ./driver { Driver }
 import ./grid { Cell, Direction }
+import ./pile
 
 pub const ticks_per_second = 10
 
@@ -20,11 +21,14 @@ pub type Notice =
   | gave
   | freed_one
   | hauled(logs: Int)
+  | tested(id: Int, pile.Reading)
 
 pub type Game {
   pub readonly drive: Drive,
   pub readonly driver: Driver,
   pub readonly ticks: Int = 0,
+  // The ids of the held logs that have been tested, whose strain stays on show.
+  pub readonly tested: List<Int> = [],
   // The latest notice, and the tick when it was given.
   told: (Notice, Int)? = none,
 }
@@ -53,6 +57,7 @@ pub fn Game.tick(edit self) {
     }
   }
 
+  @forget_freed_logs()
   @driver.ride(@drive.river, @drive.afloat)
   was_dry = @driver.can_act()
   @driver.tick(@drive.river, @drive.afloat)
@@ -78,5 +83,22 @@ pub fn Game.pry(edit self) {
     :gave => :gave
     :pinned => :pinned
     :already_free => :already_free
+  })
+}
+
+pub fn Game.test_strain(edit self) {
+  if not @driver.can_act() { return }
+  at = @driver.underfoot(@drive.afloat) else return @tell(:no_log_underfoot)
+  id = @drive.afloat[at].id
+  reading = pile.read_strain(@drive.river, @drive.afloat, at)
+  if reading is not :loose { @tested.push_unique(id) }
+  @tell(:tested(id, reading))
+}
+
+fn Game.forget_freed_logs(edit self) {
+  if @tested.is_empty() { return }
+  is_held = pile.held(@drive.river, @drive.afloat)
+  @tested = @tested.filter(id => {
+    @drive.afloat.find_where(log => log.id == id) is some(at) and is_held[at]
   })
 }

@@ -128,3 +128,14 @@ test "prying needs a wedged log underfoot" {
   game.pry()
   expect game.notice() == :pinned
 }
+
+test "a tested log is marked until it's freed" {
+  var game = game_in(with_run_out(small_jam), 6, 3)
+  game.test_strain()
+  expect game.notice() == :tested(0, :key(2))
+  game.run(100)
+  expect game.tested == [0]
+  game.pry()
+  game.run(20)
+  expect game.tested == []
+}

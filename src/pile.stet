@@ -82,3 +82,13 @@ pub fn piles(river: River, logs: [Timber]) -> List<Pile> {
 
   found
 }
+
+// What a driver feels by testing a log. `strain` is how many logs press on it.
+pub type Reading = loose | pinned(strain: Int) | wedged(strain: Int) | key(strain: Int)
+
+pub fn read_strain(river: River, logs: [Timber], at: Size) -> Reading {
+  found = piles(river, logs)
+  pile = found.first_where(pile => pile.members.has(at)) else return :loose
+  if pile.is_jam() and pile.key_logs(logs).has(at) { return :key(strain(logs, at)) }
+  if is_wedged(river, logs, at) { :wedged(strain(logs, at)) } else { :pinned(strain(logs, at)) }
+}

@@ -41,6 +41,11 @@ test "a log that's on a rock and on another log is pinned, not wedged" {
   expect not is_wedged(river_in(picture), logs_in(picture), 1)
 }
 
+test "a test tells the key log from a lesser wedge, a pinned log and a loose one" {
+  readings = [0, 1, 2, 6].map(at => read_strain(river_in(two_rocks), logs_in(two_rocks), at))
+  expect readings == [:key(3), :wedged(1), :pinned(1), :loose]
+}
+
 type Small = Int where 0 <= it < 9
 
 data Placing { x: Small, y: Small, lie: timber.Lie, length: timber.Length }

@@ -3,6 +3,7 @@
 import extra/tui { Color, Frame, Style }
 import ./driver { Spot }
 import ./grid { Cell }
+import ./pile
 import ./river { River, map_width }
 import ./timber { Timber }
 
@@ -34,6 +35,10 @@ fn Camera.put(self, edit frame: Frame, x: Int, y: Int, glyph: Str, style: Style)
     if at != 1 or @cell_width == 3 { text.push_char(char) }
   }
 
+  @put_text(edit frame, x, y, text, style)
+}
+
+fn Camera.put_text(self, edit frame: Frame, x: Int, y: Int, text: Str, style: Style) {
   frame.put((x - @left) * @cell_width, y - @top, text, style)
 }
 
@@ -143,6 +148,53 @@ fn draw_log(edit frame: Frame, camera: Camera, log: Timber, style: Style, is_rol
     glyph = if offset == 0 { first } else if offset == log.length - 1 { last } else { middle }
     camera.put(edit frame, cell.x, cell.y, glyph, style)
   }
+}
+
+// Lights up the logs that press on the log `at`.
+pub fn draw_load(edit frame: Frame, camera: Camera, logs: [Timber], at: Size) {
+  lit = Style { color: :numbered(94), background: :numbered(222), underline: true }
+  for other, is_on in pile.load(logs, at) {
+    if is_on and other != at {
+      draw_log(edit frame, camera, logs[other], lit, is_rolling: false)
+    }
+  }
+}
+
+table heat(strain: Int) -> Color {
+  0      => :numbered(151)
+  1..=4  => :numbered(226)
+  5..=14 => :numbered(214)
+  else   => :numbered(203)
+}
+
+// Shows a tested log's strain as a number, with an arrow wherever it bears on ground or held wood.
+pub fn draw_strain(
+  edit frame: Frame,
+  camera: Camera,
+  river: River,
+  logs: [Timber],
+  at: Size,
+  driver_cell: Cell,
+) {
+  log = logs[at]
+  if log.motion is not :floating { return }
+  strain = pile.strain(logs, at)
+  style = Style { color: :numbered(16), background: heat(strain), bold: true }
+  draw_log(edit frame, camera, log, style, is_rolling: false)
+
+  is_held = pile.held(river, logs)
+  for x in log.x..=log.right() {
+    below = Cell { x, y: log.bottom() + 1 }
+    is_on_wood = logs.find_where(other => other.covers(below)) is some(other) and is_held[other]
+    if is_on_wood or river.terrain(x, below.y).stops_logs {
+      camera.put(edit frame, x, log.bottom(), "▼▼▼", style)
+    }
+  }
+
+  // The number keeps out from under the driver's feet.
+  cell = if log.cell(0) == driver_cell { log.cell(1) } else { log.cell(0) }
+  digits = if strain < 100 { "{strain}" } else { "++" }
+  camera.put_text(edit frame, cell.x, cell.y, digits.pad_start(camera.cell_width), style)
 }
 
 pub fn draw_driver(edit frame: Frame, camera: Camera, spot: Spot, ticks: Int) {

@@ -22,6 +22,7 @@ pub fn show(edit game: Game) {
     }
   }
 
+  if ui.is_pressed(:char('t')) { game.test_strain() }
   if ui.is_pressed(:char(' ')) { game.pry() }
   if ui.is_pressed(:char('q')) { ui.quit() }
   ui.canvas((edit frame) => draw_scene(edit frame, game))
@@ -29,8 +30,21 @@ pub fn show(edit game: Game) {
 }
 
 fn draw_scene(edit frame: Frame, game: Game) {
+  logs = game.drive.afloat
   camera = Camera.new(frame, game.drive.river, game.driver.spot.cell)
   scene.draw_river(edit frame, camera, game.drive.river, game.ticks)
-  scene.draw_logs(edit frame, camera, game.drive.afloat, game.ticks)
+  scene.draw_logs(edit frame, camera, logs, game.ticks)
+  for at, log in logs {
+    is_just_tested =
+      game.notice() is :tested(id, reading) and id == log.id and reading is not :loose
+    if is_just_tested { scene.draw_load(edit frame, camera, logs, at) }
+  }
+
+  for at, log in logs {
+    if game.tested.has(log.id) {
+      scene.draw_strain(edit frame, camera, game.drive.river, logs, at, game.driver.spot.cell)
+    }
+  }
+
   scene.draw_driver(edit frame, camera, game.driver.spot, game.ticks)
 }

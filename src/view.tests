@@ -1,5 +1,7 @@
 // A Session runs the view with no terminal.
 import random
+import ./grid { Cell }
+import ./pictures { drive_in, two_rocks }
 
 fn render(edit session: ui.Session, edit game: Game) -> Frame {
   session.render((edit provider) => with ui.View = edit provider { show(edit game) })
@@ -48,4 +50,11 @@ test "a hop at wood on the screen never dunks, even if the key comes late" (seed
       expect game.driver.dunkings == 0
     }
   }
+}
+
+test "t shows a log's strain and where it bears, and names the key log" {
+  var game = Game.new(drive_in(two_rocks), Cell { x: 5, y: 6 }), session = ui.Session.new((80, 24))
+  session.send_keys("t")
+  text = render(edit session, edit game).text()
+  expect text.contains(" 3▼▼══@/") and text.contains("It sings under 3 logs. This is the key log!")
 }

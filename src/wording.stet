@@ -1,5 +1,6 @@
 // What the game says. Each line fits in 80 columns.
 import ./game { Notice }
+import ./pile { Reading }
 
 pub fn notice(what: Notice) -> Text {
   match what {
@@ -10,6 +11,20 @@ pub fn notice(what: Notice) -> Text {
     :pinned => "It won't budge: it's resting on other logs. Look farther downstream."
     :gave => "It's giving way! Run for the bank!"
     :freed_one => "That log is away, and nothing else goes with it."
-    :hauled(logs) => "She hauls! {logs} logs let go at once."
+    :hauled(count) => "She hauls! {logs(count)} let go at once."
+    :tested(_, reading) => strain(reading)
   }
 }
+
+fn strain(reading: Reading) -> Text {
+  match reading {
+    :loose => "No strain. This one is floating free."
+    :pinned(0) => "Slack. Nothing presses on it, and it rests on logs downstream."
+    :pinned(count) => "It creaks under {logs(count)}, and passes the strain on downstream."
+    :wedged(0) => "It's aground, but nothing presses on it."
+    :wedged(count) => "It's wedged, and groans under {logs(count)}. Another bears more."
+    :key(count) => "It sings under {logs(count)}. This is the key log! Pry it with Space."
+  }
+}
+
+fn logs(count: Int) -> Text { count.with_noun("log", "logs") }

@@ -1,6 +1,7 @@
 // The winter's timber on its way from the landing to the mill.
 import random { Rng }
 import ./current
+import ./grid { Side }
 import ./pile
 import ./river { River }
 import ./timber { Length, Timber, board_feet }
@@ -19,6 +20,8 @@ const run_rows = 14
 pub type Event = let_go(Int)
 
 pub type Pry = gave | pinned | already_free
+
+pub type Shove = moved | blocked | under_strain
 
 pub type Drive {
   pub readonly river: River,
@@ -78,6 +81,17 @@ pub fn Drive.tick(edit self) -> List<Event> {
 
   if @rng.chance(launch_chance) { @launch() }
   events
+}
+
+// A pole can move a log one cell sideways, unless it's holding others back.
+pub fn Drive.shove(edit self, at: Size, side: Side) -> Shove {
+  if pile.held(@river, @afloat)[at] and pile.strain(@afloat, at) > 0 { return :under_strain }
+  shoved = @afloat[at].moved(side.dx, 0)
+  is_clear = current.is_in_open_water(@river, shoved) and current.has_room(@afloat, shoved)
+  if not is_clear { return :blocked }
+
+  @afloat[at] = shoved
+  :moved
 }
 
 // Any wedged log can be pried, whether or not it's the key.

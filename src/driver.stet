@@ -1,5 +1,5 @@
 // The river driver: where the player's feet are, and where a hop takes them.
-import ./grid { Cell, Direction }
+import ./grid { Cell, Direction, Side }
 import ./river { River, hop_reach, map_width }
 import ./timber { Timber }
 
@@ -10,6 +10,7 @@ const grace_ticks = 5
 // How long the driver can keep their feet on a running log. Each hop starts this again.
 pub const full_balance = 15
 
+const pole_reach = 3
 const stroke_ticks = 3
 const shiver_ticks = 20
 
@@ -126,6 +127,18 @@ pub fn Driver.ride(edit self, river: River, logs: [Timber]) {
 // The position in `logs` of the log that the driver is on.
 pub fn Driver.underfoot(self, logs: [Timber]) -> Size? {
   if @can_act() { logs.find_where(log => log.covers(@spot.cell)) } else { none }
+}
+
+// The log that a shove moves: the one that the driver rides, or from the ground, the nearest one
+// on that side.
+pub fn Driver.at_pole(self, logs: [Timber], side: Side) -> Size? {
+  if @underfoot(logs) is some(at) { return at }
+  for distance in 1..=pole_reach {
+    cell = Cell { ..@spot.cell, x: @spot.cell.x + side.dx * distance }
+    if logs.find_where(log => log.covers(cell)) is some(at) { return at }
+  }
+
+  none
 }
 
 pub fn Driver.tick(edit self, river: River, logs: [Timber]) {

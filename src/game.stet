@@ -1,7 +1,7 @@
 // One drive and its driver. There are no ports here, so the caller says when a tick has passed.
 import ./drive { Drive }
 import ./driver { Driver }
-import ./grid { Cell, Direction }
+import ./grid { Cell, Direction, Side }
 import ./pile
 
 pub const ticks_per_second = 10
@@ -16,6 +16,9 @@ pub type Notice =
   | missed
   | thrown
   | no_log_underfoot
+  | no_log_at_pole
+  | no_room
+  | too_heavy
   | already_free
   | pinned
   | gave
@@ -84,6 +87,16 @@ pub fn Game.pry(edit self) {
     :pinned => :pinned
     :already_free => :already_free
   })
+}
+
+pub fn Game.shove(edit self, side: Side) {
+  if not @driver.can_act() { return }
+  at = @driver.at_pole(@drive.afloat, side) else return @tell(:no_log_at_pole)
+  match @drive.shove(at, side) {
+    :moved => @driver.ride(@drive.river, @drive.afloat)
+    :blocked => @tell(:no_room)
+    :under_strain => @tell(:too_heavy)
+  }
 }
 
 pub fn Game.test_strain(edit self) {

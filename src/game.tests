@@ -139,3 +139,27 @@ test "a tested log is marked until it's freed" {
   game.run(20)
   expect game.tested == []
 }
+
+test "poling a big pine aside takes the driver along, and saves a jam" {
+  picture = "#============#\n#...AAAAAA...#\n#............#\n#...*........#"
+  var game = game_in(with_run_out(picture), 6, 1)
+  for _ in 0..4 { game.shove(:right) }
+  expect game.place() == (9, 1) and game.notice() == :no_room
+  game.run(250)
+  expect game.drive.is_finished()
+}
+
+test "from the bank, a pole pushes off a stranded log that it can reach" {
+  var game = game_in(with_run_out("#============#\n#AAA.........#\n##...........#"), 0, 1)
+  game.shove(:left)
+  expect game.notice() == :no_log_at_pole
+  game.shove(:right)
+  game.run(250)
+  expect game.drive.is_finished() and game.place() == (0, 1)
+}
+
+test "a pole can't move a log that's holding others" {
+  var game = game_in(with_run_out(small_jam), 6, 3)
+  game.shove(:right)
+  expect game.notice() == :too_heavy and game.place() == (6, 3)
+}

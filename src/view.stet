@@ -22,6 +22,8 @@ pub fn show(edit game: Game) {
     }
   }
 
+  if ui.is_pressed(:char('z')) { game.shove(:left) }
+  if ui.is_pressed(:char('x')) { game.shove(:right) }
   if ui.is_pressed(:char('t')) { game.test_strain() }
   if ui.is_pressed(:char(' ')) { game.pry() }
   if ui.is_pressed(:char('q')) { ui.quit() }

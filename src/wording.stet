@@ -7,6 +7,9 @@ pub fn notice(what: Notice) -> Text {
     :missed => "Nothing there but snowmelt. You strike out for the bank."
     :thrown => "The log rolls you under! Keep hopping when the timber is running."
     :no_log_underfoot => "Get onto a log first."
+    :no_log_at_pole => "There's no log within your pole's reach on that side."
+    :no_room => "There's no room to shove it that way."
+    :too_heavy => "There's too much weight on it for a pole."
     :already_free => "This one is floating free."
     :pinned => "It won't budge: it's resting on other logs. Look farther downstream."
     :gave => "It's giving way! Run for the bank!"

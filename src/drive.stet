@@ -1,7 +1,8 @@
 // The winter's timber on its way from the landing to the mill.
 import random { Rng }
 import ./current
-import ./grid { Side }
+import ./flood { Level }
+import ./grid { Cell, Side }
 import ./pile
 import ./river { River }
 import ./timber { Length, Timber, board_feet }
@@ -16,8 +17,11 @@ const launch_chance = 0.22
 const loosening_ticks = 15
 const run_rows = 14
 
+// While the river is over its banks, it takes a log this often.
+const washout_ticks = 12
+
 // `let_go` has how many logs were released, including the one that was pried.
-pub type Event = let_go(Int)
+pub type Event = let_go(Int) | washed_away
 
 pub type Pry = gave | pinned | already_free
 
@@ -28,9 +32,12 @@ pub type Drive {
   pub readonly afloat: List<Timber>,
   // The logs that are still stacked at the landing.
   pub readonly stacked: List<Length>,
-  // In board feet: all the timber that there is, and what has reached the mill.
+  // In board feet: all the timber that there is, what has reached the mill, and what floods took.
   pub readonly cut: Int,
   pub readonly delivered: Int = 0,
+  pub readonly lost: Int = 0,
+  pub readonly water: Level = 0,
+  ticks_in_flood: Int = 0,
   next_id: Int,
   rng: Rng,
 }
@@ -56,7 +63,8 @@ pub fn Drive.generate(seed: Int) -> Drive {
 
 pub fn Drive.is_finished(self) -> Bool { @afloat.is_empty() and @stacked.is_empty() }
 
-pub fn Drive.tick(edit self) -> List<Event> {
+// `spared` is where the driver is. A flood never takes the log that's there.
+pub fn Drive.tick(edit self, spared: Cell? = none) -> List<Event> {
   var events = List<Event>()
   for at in 0..@afloat.size {
     :loosening(ticks) = @afloat[at].motion else continue
@@ -66,6 +74,8 @@ pub fn Drive.tick(edit self) -> List<Event> {
       events.push(:let_go(@let_go(at)))
     }
   }
+
+  if @rise() and @wash_away(spared) { events.push(:washed_away) }
 
   is_held = pile.held(@river, @afloat)
   for at in 0..@afloat.size {
@@ -117,7 +127,33 @@ fn Drive.let_go(edit self, key: Size) -> Int {
     }
   }
 
+  if released > 0 {
+    @water = flood.after_release(@water, released, was_held.count(is_on => is_on))
+  }
+
   released
+}
+
+// Moves the water's level, and returns whether it's time for the flood to take a log.
+fn Drive.rise(edit self) -> Bool {
+  stacked = pile.piles(@river, @afloat).sum(found => found.members.size - 1)
+  @water = flood.next_level(@water, stacked)
+  @ticks_in_flood = if @water == flood.crest { @ticks_in_flood + 1 } else { 0 }
+  @ticks_in_flood % washout_ticks == 1
+}
+
+// The flood takes the farthest upstream of the jammed logs that hold nothing, so that it never
+// frees another. Returns false if there's none to take.
+fn Drive.wash_away(edit self, spared: Cell?) -> Bool {
+  jammed = pile.piles(@river, @afloat).filter(found => found.is_jam()).flat_map(jam => jam.members)
+  loose_ends = jammed.filter(at => {
+    is_spared = spared is some(cell) and @afloat[at].covers(cell)
+    not is_spared and not @afloat.any(other => other.rests_on(@afloat[at]))
+  })
+
+  taken = loose_ends.min_by(at => @afloat[at].y) else return false
+  @lost += board_feet(@afloat.remove(taken).length)
+  true
 }
 
 fn Drive.drift(edit self, at: Size) {

@@ -70,7 +70,7 @@ test "left alone, a drive jams, with its logs apart and all accounted for" (seed
     }
 
     on_the_way = drive.afloat.map(log => log.length) + drive.stacked
-    expect drive.delivered + on_the_way.sum(length => board_feet(length)) == drive.cut
+    expect drive.delivered + drive.lost + on_the_way.sum(length => board_feet(length)) == drive.cut
   }
 
   expect pile.piles(drive.river, drive.afloat).any(found => found.is_jam())
@@ -126,4 +126,39 @@ test "a log that's wedged on the bank comes free, even with another pile hemming
   expect drive.free(0) == [:let_go(1)]
   drive.run(300)
   expect letters(drive.afloat) == "B"
+}
+
+const tower = """
+  #============#
+  #...CCC......#
+  #....BBBB....#
+  #.....AAAA...#
+  #......*.....#
+  """
+
+test "the water rises behind a jam, but not behind one stranded log, and falls when it's freed" {
+  var stranded = drive_in(with_run_out("#============#\n#.....AAAA...#\n#......*.....#"))
+  stranded.run(100)
+  expect stranded.water == 0
+
+  var drive = drive_in(with_run_out(tower))
+  drive.run(100)
+  expect drive.water == 200
+  _ = drive.free(0)
+  expect drive.water == 0
+}
+
+test "a flood takes logs from the tail of the jam" {
+  var drive = drive_in(with_run_out(tower))
+  drive.run(499)
+  expect drive.lost == 0
+  expect drive.tick() == [:washed_away] and letters(drive.afloat) == "AB" and drive.lost == 90
+  drive.run(500)
+  expect letters(drive.afloat) == "A" and drive.water == 0
+}
+
+test "a flood spares the log that the driver is on" {
+  var drive = drive_in(with_run_out(tower))
+  for _ in 0..600 { _ = drive.tick(Cell { x: 4, y: 1 }) }
+  expect drive.lost == 0
 }

@@ -9,6 +9,9 @@ pub const ticks_per_second = 10
 // The drive has been under way for this long when the player joins it.
 const head_start_ticks = 150
 
+// The spring high water lasts this long. Timber that isn't at the mill by then is left to rot.
+const season_ticks = 6 * 60 * ticks_per_second
+
 const notice_ticks = 50
 
 // What has just happened, for the view to put into words.
@@ -22,6 +25,7 @@ pub type Notice =
   | already_free
   | pinned
   | gave
+  | washed_away
   | freed_one
   | hauled(logs: Int)
   | tested(id: Int, pile.Reading)
@@ -51,12 +55,19 @@ pub fn Game.generate(seed: Int) -> Game {
   Game.new(drive, start)
 }
 
+pub fn Game.seconds_left(self) -> Int { (season_ticks - @ticks).ceil_div(ticks_per_second) }
+
+pub fn Game.is_over(self) -> Bool { @drive.is_finished() or @ticks >= season_ticks }
+
 pub fn Game.tick(edit self) {
+  if @is_over() { return }
   @ticks += 1
   @driver.glimpse(@drive.afloat)
-  for event in @drive.tick() {
+  for event in @drive.tick(@driver.spot.cell) {
     match event {
       :let_go(count) => @tell(if count > 1 { :hauled(count) } else { :freed_one })
+      // This keeps happening, so it mustn't talk over the answer to a key.
+      :washed_away => if @notice() is none { @tell(:washed_away) }
     }
   }
 

@@ -163,3 +163,11 @@ test "a pole can't move a log that's holding others" {
   game.shove(:right)
   expect game.notice() == :too_heavy and game.place() == (6, 3)
 }
+
+test "the game ends when the high water does, even with a log still stranded" {
+  var game = game_in(with_run_out(small_jam), 0, 0)
+  game.run(season_ticks - 1)
+  expect not game.is_over() and game.seconds_left() == 1
+  game.run(10)
+  expect game.is_over() and game.seconds_left() == 0 and game.drive.delivered == 0
+}

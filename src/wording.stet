@@ -13,6 +13,7 @@ pub fn notice(what: Notice) -> Text {
     :already_free => "This one is floating free."
     :pinned => "It won't budge: it's resting on other logs. Look farther downstream."
     :gave => "It's giving way! Run for the bank!"
+    :washed_away => "The river is over its banks, and carrying your logs off into the woods!"
     :freed_one => "That log is away, and nothing else goes with it."
     :hauled(count) => "She hauls! {logs(count)} let go at once."
     :tested(_, reading) => strain(reading)

@@ -1,0 +1,23 @@
+// The water that backs up behind a jam.
+
+// The level at which the river tops its banks.
+pub const crest = 1000
+
+pub type Level = Int where 0 <= it <= crest
+
+// The level a tick later. `stacked` is how many logs are caught behind the first in their piles.
+pub fn next_level(level: Level, stacked: Size) -> Level {
+  if stacked == 0 { max(level - 8, 0) } else { min(level + min(2 + stacked / 6, 6), crest) }
+}
+
+// Breaking part of a jam lets out that part of the water.
+pub fn after_release(level: Level, released: Size, held: Size) -> Level {
+  require released <= held, held > 0
+
+  level - level * released / held
+}
+
+expect next_level(0, 0) == 0 and next_level(100, 0) < 100
+expect 100 < next_level(100, 1) < next_level(100, 20)
+expect next_level(crest - 1, 50) == crest
+expect after_release(900, 10, 30) == 600

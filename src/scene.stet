@@ -2,6 +2,7 @@
 // played without color.
 import extra/tui { Color, Frame, Style }
 import ./driver { Spot }
+import ./flood { Level, crest }
 import ./grid { Cell }
 import ./pile
 import ./river { River, map_width }
@@ -9,6 +10,8 @@ import ./timber { Timber }
 
 const water_blue = Color.numbered(24)
 const ripple_blue = Color.numbered(74)
+const deep_blue = Color.numbered(18)
+const flooded_green = Color.numbered(30)
 const foam_white = Color.numbered(195)
 const forest_green = Color.numbered(22)
 
@@ -48,13 +51,54 @@ fn scatter(x: Int, y: Int) -> Int {
   Int((((mixed ^ (mixed >> 15)) *% 0x2c1b3c6d) >> 12) % 100)
 }
 
+// The water that's backed up behind jams, which are caught at the rows in `fronts`.
+pub data Backwater { level: Level, fronts: List<Int> }
+
+// As the water rises, it spreads farther upstream, and a few cells over the banks. It's only ankle
+// deep there, so it doesn't change where the driver can stand.
+fn Backwater.covers(self, river: River, x: Int, y: Int) -> Bool {
+  front = @fronts.filter(each => each >= y).min() else return false
+  row = river.rows[y]
+  inland = max(max(row.left - x, x - row.right), 0)
+  (front - y) + 10 * inland + scatter(x, y) / 40 < 40 * @level / crest
+}
+
+const mill = [
+  "    ▄▄█▄▄▄▄▄▄▄▄▄▄▄▄▄▄    ",
+  "  ▄██████████████████▄   ",
+  "   █ ▪ ▪ SAWMILL ▪ ▪ █ ≡≡",
+  "   █▄▄▄▄▄▄▄▄▄▄▄▄▄▄▄▄▄█≡≡≡",
+]
+
 // `ticks` moves the ripples along.
-pub fn draw_river(edit frame: Frame, camera: Camera, river: River, ticks: Int) {
+pub fn draw_river(
+  edit frame: Frame,
+  camera: Camera,
+  river: River,
+  backwater: Backwater,
+  ticks: Int,
+) {
   for y in camera.top..camera.top + frame.rows {
     for x in camera.left..=camera.left + frame.columns / camera.cell_width {
       (glyph, style) = terrain_look(river, x, y, ticks)
-      camera.put(edit frame, x, y, glyph, style)
+      background = if not backwater.covers(river, x, y) {
+        style.background
+      } else {
+        match river.terrain(x, y) {
+          :bank => flooded_green
+          :water | :stone | :rock => deep_blue
+          :sand | :planks => style.background
+        }
+      }
+
+      camera.put(edit frame, x, y, glyph, Style { ..style, background })
     }
+  }
+
+  x = river.rows[river.boom_row()].middle() - 12 / camera.cell_width
+  for offset, line in mill {
+    style = Style { color: :numbered(180), background: forest_green }
+    camera.put_text(edit frame, x, river.boom_row() + 1 + offset, line, style)
   }
 }
 

@@ -1,10 +1,11 @@
 // What the screen shows, and what each key does.
 import extra/term_ui as ui
-import extra/tui { Frame, Key }
+import extra/tui { Frame, Key, Style }
 import ./game { Game, ticks_per_second }
+import ./gauges
 import ./grid { Direction }
-import ./scene { Camera }
-import ./wording
+import ./pile { Pile }
+import ./scene { Backwater, Camera }
 
 table hop_keys(direction: Direction) -> [Key; 2] {
   :left  => [:left, :char('h')]
@@ -13,8 +14,16 @@ table hop_keys(direction: Direction) -> [Key; 2] {
   :right => [:right, :char('l')]
 }
 
+const key_line = " Arrows hop   z x shove   t test strain   Space pry   q quit"
+
 // This runs again after every key or timer, so it changes the state only inside a handler.
 pub fn show(edit game: Game) {
+  play(edit game)
+  if ui.is_pressed(:char('q')) { ui.quit() }
+  draw(game)
+}
+
+fn play(edit game: Game) {
   if ui.every("tick", 1s / ticks_per_second) { game.tick() }
   for direction in Direction.all {
     for key in hop_keys(direction) {
@@ -26,25 +35,46 @@ pub fn show(edit game: Game) {
   if ui.is_pressed(:char('x')) { game.shove(:right) }
   if ui.is_pressed(:char('t')) { game.test_strain() }
   if ui.is_pressed(:char(' ')) { game.pry() }
-  if ui.is_pressed(:char('q')) { ui.quit() }
-  ui.canvas((edit frame) => draw_scene(edit frame, game))
-  ui.label(if game.notice() is some(notice) { wording.notice(notice) } else { "" })
 }
 
-fn draw_scene(edit frame: Frame, game: Game) {
+fn draw(game: Game) {
+  piles = pile.piles(game.drive.river, game.drive.afloat)
+  ui.canvas(height: :fixed(1), (edit frame) => frame.put_row(0, 0, gauges.status(game)))
+  ui.row(height: :fill, () => {
+    ui.canvas((edit frame) => draw_scene(edit frame, game, piles))
+    ui.canvas(
+      width: :fixed(gauges.map_columns),
+      (edit frame) => gauges.draw_map(edit frame, game, piles),
+    )
+  })
+
+  ui.canvas(height: :fixed(1), (edit frame) => frame.put_row(0, 0, [gauges.news(game, piles)]))
+  ui.label(key_line, style: Style { dim: true })
+}
+
+fn draw_scene(edit frame: Frame, game: Game, piles: [Pile]) {
+  river = game.drive.river
   logs = game.drive.afloat
-  camera = Camera.new(frame, game.drive.river, game.driver.spot.cell)
-  scene.draw_river(edit frame, camera, game.drive.river, game.ticks)
+  camera = Camera.new(frame, river, game.driver.spot.cell)
+  fronts = piles.filter(found => found.is_jam()).map(jam => gauges.front(game, jam))
+  scene.draw_river(
+    edit frame,
+    camera,
+    river,
+    Backwater { level: game.drive.water, fronts },
+    game.ticks,
+  )
   scene.draw_logs(edit frame, camera, logs, game.ticks)
-  for at, log in logs {
-    is_just_tested =
-      game.notice() is :tested(id, reading) and id == log.id and reading is not :loose
-    if is_just_tested { scene.draw_load(edit frame, camera, logs, at) }
+
+  if game.notice() is :tested(id, reading) and reading is not :loose {
+    if logs.find_where(log => log.id == id) is some(at) {
+      scene.draw_load(edit frame, camera, logs, at)
+    }
   }
 
   for at, log in logs {
     if game.tested.has(log.id) {
-      scene.draw_strain(edit frame, camera, game.drive.river, logs, at, game.driver.spot.cell)
+      scene.draw_strain(edit frame, camera, river, logs, at, game.driver.spot.cell)
     }
   }
 

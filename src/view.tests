@@ -58,3 +58,12 @@ test "t shows a log's strain and where it bears, and names the key log" {
   text = render(edit session, edit game).text()
   expect text.contains(" 3▼▼══@/") and text.contains("It sings under 3 logs. This is the key log!")
 }
+
+test "the gauges show the score, the rising water and the way to the jam" {
+  var game = Game.new(drive_in(two_rocks), Cell { x: 0, y: 14 }), session = ui.Session.new((80, 24))
+  for _ in 0..150 { game.tick() }
+  text = render(edit session, edit game).text()
+  expect text.contains("Delivered 180 ft") and text.contains("Water ███░░░░░░░  Time 5:45")
+  expect text.contains("Safe · ↑ ↓ ·")
+  expect text.contains("JAM!") and text.contains("JAM of 5 logs 8 rows upstream ↑")
+}

@@ -31,4 +31,17 @@ fn strain(reading: Reading) -> Text {
   }
 }
 
+pub fn all_clear(count: Int) -> Text { "The drive is running clear, with {logs(count)} to go." }
+
+// `rows_below` is how far downstream of the driver the pile is caught.
+pub fn trouble(count: Int, rows_below: Int) -> Text {
+  place = match rows_below {
+    -6..=6 => "here"
+    _ if rows_below > 0 => "{rows_below} rows downstream ↓"
+    else => "{-rows_below} rows upstream ↑"
+  }
+
+  if count == 1 { "A log is aground {place}" } else { "JAM of {logs(count)} {place}" }
+}
+
 fn logs(count: Int) -> Text { count.with_noun("log", "logs") }

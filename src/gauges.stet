@@ -1,0 +1,108 @@
+// What's around the river: the status line, the map at the side and the line of news.
+import extra/tui { Color, Frame, Run, Style }
+import ./driver { full_balance }
+import ./flood { crest }
+import ./game { Game }
+import ./grid { Direction }
+import ./pile { Pile }
+import ./wording
+
+pub const map_columns = 7
+
+const dim = Style { dim: true }
+const alarm = Style { color: :numbered(231), background: :numbered(160), bold: true }
+
+table arrow(direction: Direction) -> Str {
+  :left  => "←"
+  :up    => "↑"
+  :down  => "↓"
+  :right => "→"
+}
+
+fn bar(amount: Int, full: Int, cells: Int) -> Text {
+  filled = (amount * cells).ceil_div(full)
+  "█".repeat(filled) + "░".repeat(cells - filled)
+}
+
+pub fn status(game: Game) -> List<Run> {
+  drive = game.drive
+  seconds = game.seconds_left()
+  water_color: Color = if drive.water > crest * 2 / 3 { :red } else { :cyan }
+  var runs: List<Run> = [
+    Run { text: " Delivered ", style: dim },
+    Run { text: "{drive.delivered.with_commas()} ft".pad_end(11), style: Style { bold: true } },
+    Run { text: "Water ", style: dim },
+    Run { text: bar(drive.water, crest, 10), style: Style { color: water_color } },
+    Run { text: "  Time ", style: dim },
+    Run { text: "{seconds / 60}:{(seconds % 60).zero_pad(2)}" },
+    Run { text: "  Safe ", style: dim },
+  ]
+
+  for direction in Direction.all {
+    is_safe =
+      game.driver.can_act() and game.driver.aim(drive.river, drive.afloat, direction) is not none
+    text = if is_safe { "{arrow(direction)} " } else { "· " }
+    runs.push(Run { text, style: Style { color: :green, bold: is_safe } })
+  }
+
+  runs.push(Run { text: " {drive.river.rows[game.driver.spot.cell.y].reach.title}" })
+  runs
+}
+
+// The row where a pile is caught.
+pub fn front(game: Game, found: Pile) -> Int {
+  found.members.map(at => game.drive.afloat[at].bottom()).max() else panic("a pile has a log")
+}
+
+// The most urgent thing to say.
+pub fn news(game: Game, piles: [Pile]) -> Run {
+  balance = game.driver.balance
+  if game.driver.can_act() and balance < full_balance {
+    return Run { text: " It's rolling! Hop! {bar(balance, full_balance, 15)} ", style: alarm }
+  }
+
+  if game.notice() is some(notice) {
+    return Run { text: " {wording.notice(notice)}", style: Style { color: :yellow, bold: true } }
+  }
+
+  y = game.driver.spot.cell.y
+  nearest = piles.min_by(found => (not found.is_jam(), (front(game, found) - y).abs()))
+    else return Run {
+      text: " {wording.all_clear(game.drive.afloat.size + game.drive.stacked.size)}",
+    }
+
+  text = " {wording.trouble(nearest.members.size, front(game, nearest) - y)} "
+  Run { text, style: if nearest.is_jam() { alarm } else { Style { color: :yellow } } }
+}
+
+table crowd(logs: Int) -> Str {
+  0     => "    "
+  1..=2 => " -  "
+  3..=5 => " == "
+  else  => "===="
+}
+
+// The whole river in miniature, from the dam at the top to the mill at the bottom.
+pub fn draw_map(edit frame: Frame, game: Game, piles: [Pile]) {
+  if frame.rows < 2 { return }
+  length = game.drive.river.rows.size
+  lines = frame.rows - 1
+  water = Style { color: :numbered(215), background: :numbered(17) }
+  for line in 0..lines {
+    logs = game.drive.afloat.count(log => log.y * lines / length == line)
+    frame.put(1, line, "│{crowd(logs)}│", water)
+  }
+
+  for found in piles.sorted_by(each => each.is_jam()) {
+    (text, style) = if found.is_jam() {
+      ("JAM!", alarm)
+    } else {
+      ("snag", Style { ..water, color: :yellow })
+    }
+
+    frame.put(2, front(game, found) * lines / length, text, style)
+  }
+
+  frame.put(0, game.driver.spot.cell.y * lines / length, "▶", Style { bold: true })
+  frame.put(2, lines, "MILL", Style { bold: true })
+}

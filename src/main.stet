@@ -6,8 +6,9 @@ import io
 import screen_io { ScreenIo }
 import terminal
 import extra/term_ui as ui
-import ./game { Game }
+import ./app { App }
 import ./view
+import ./wording
 
 // Bring a winter's timber down the river to the mill.
 data Options {
@@ -20,11 +21,13 @@ Options is cli.Cli { river as "--river N" }
 const time_to_stop = 5s
 
 // Takes over the terminal, runs the view until it ends, and then puts the terminal back.
-fn run_on_screen(edit app: Game) -> ui.Ending {
+fn run_on_screen(edit app: App) -> ui.Ending {
   (ending, received) = terminal.full_screen(time_to_stop, screen => with ScreenIo = screen.io() {
-    ui.run(edit app, (edit draft, edit provider) => with ui.View = edit provider {
-      view.show(edit draft)
-    })
+    ui.run(
+      edit app,
+      ui.Options { uses_mouse: false },
+      (edit draft, edit provider) => with ui.View = edit provider { view.show(edit draft) },
+    )
   })
 
   // If a signal stopped the program, it exits by that signal once main has returned.
@@ -34,11 +37,12 @@ fn run_on_screen(edit app: Game) -> ui.Ending {
 
 fn main() -> u8 {
   options = cli.read<Options>("logdrive") catch e { return cli.report(e) }
-  var app = Game.generate(options.river else u32(Random.below(100_000)))
+  var app = App.new(options.river else u32(Random.below(100_000)))
   ending = run_on_screen(edit app) catch e {
     return io.report(1, "logdrive: can't use the terminal: {e}")
   }
 
+  Console.print(wording.score(app.river_number, app.game))
   match ending {
     :quit => 0
     :interrupted => 130  // as a shell reports Ctrl-C

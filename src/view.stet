@@ -1,11 +1,13 @@
 // What the screen shows, and what each key does.
 import extra/term_ui as ui
 import extra/tui { Frame, Key, Style }
+import ./app { App }
 import ./game { Game, ticks_per_second }
 import ./gauges
 import ./grid { Direction }
 import ./pile { Pile }
 import ./scene { Backwater, Camera }
+import ./wording
 
 table hop_keys(direction: Direction) -> [Key; 2] {
   :left  => [:left, :char('h')]
@@ -14,13 +16,43 @@ table hop_keys(direction: Direction) -> [Key; 2] {
   :right => [:right, :char('l')]
 }
 
-const key_line = " Arrows hop   z x shove   t test strain   Space pry   q quit"
+const key_line = " Arrows hop   z x shove   t test strain   Space pry   p pause, help   q quit"
 
 // This runs again after every key or timer, so it changes the state only inside a handler.
-pub fn show(edit game: Game) {
-  play(edit game)
-  if ui.is_pressed(:char('q')) { ui.quit() }
-  draw(game)
+pub fn show(edit app: App) {
+  if not app.is_paused and not app.game.is_over() {
+    play(edit app.game)
+    if is_pause_pressed() { app.is_paused = true }
+    if ui.is_pressed(:char('q')) { ui.quit() }
+  }
+
+  draw(app.game)
+  if app.game.is_over() { tally(edit app) } else if app.is_paused { instructions(edit app) }
+}
+
+fn is_pause_pressed() -> Bool {
+  ui.is_pressed(:char('p')) or ui.is_pressed(:char('?')) or ui.is_pressed(:escape)
+}
+
+fn instructions(edit app: App) {
+  ui.dialog("instructions", "Spring Log Drive: river {app.river_number}", width: :fixed(72), () => {
+    ui.text(wording.instructions)
+    if ui.is_pressed(:enter) or ui.is_pressed(:char(' ')) or is_pause_pressed() {
+      app.is_paused = false
+    }
+
+    if ui.is_pressed(:char('q')) { ui.quit() }
+  })
+}
+
+// None of its keys is used in play, so one that's still held down can't dismiss it.
+fn tally(edit app: App) {
+  ui.dialog("tally", "The mill's tally: river {app.river_number}", width: :fixed(56), () => {
+    ui.text(wording.tally(app.game))
+    if ui.is_pressed(:char('n')) { app.start_next_river() }
+    if ui.is_pressed(:char('r')) { app.start_again() }
+    if ui.is_pressed(:char('q')) { ui.quit() }
+  })
 }
 
 fn play(edit game: Game) {

@@ -1,10 +1,28 @@
 // A Session runs the view with no terminal.
 import random
 import ./grid { Cell }
-import ./pictures { drive_in, two_rocks }
+import ./pictures { drive_in, two_rocks, with_run_out }
+
+fn render_app(edit session: ui.Session, edit app: App) -> Frame {
+  session.render((edit provider) => with ui.View = edit provider { show(edit app) })
+}
 
 fn render(edit session: ui.Session, edit game: Game) -> Frame {
-  session.render((edit provider) => with ui.View = edit provider { show(edit game) })
+  var app = App { river_number: 1, game, is_paused: false }
+  frame = render_app(edit session, edit app)
+  game = app.game
+  frame
+}
+
+// Types some keys, lets a second go by, and returns the text on the screen.
+fn second_after(keys: Str, edit session: ui.Session, edit app: App) -> Text {
+  session.send_keys(keys)
+  for _ in 0..10 {
+    _ = render_app(edit session, edit app)
+    session.advance(100ms)
+  }
+
+  render_app(edit session, edit app).text()
 }
 
 test "the screen shows the river, the woods, the logs and the driver" {
@@ -13,14 +31,37 @@ test "the screen shows the river, the woods, the logs and the driver" {
   for glyph in ["~", "▲", "(══", "@"] { expect text.contains(glyph) }
 }
 
-test "the river moves in real time" {
-  var game = Game.generate(1), session = ui.Session.new((80, 24))
-  for _ in 0..=10 {
-    _ = render(edit session, edit game)
-    session.advance(100ms)
-  }
+test "the river moves in real time, but not behind the instructions" {
+  var app = App.new(1), session = ui.Session.new((80, 24))
+  text = second_after("", edit session, edit app)
+  expect text.contains("The ice is out") and text.contains("Enter drive on") and app.game.ticks == 0
 
-  expect game.ticks == 10
+  _ = second_after("\r", edit session, edit app)
+  expect app.game.ticks == 10
+
+  spot = app.game.driver.spot
+  _ = second_after("ph", edit session, edit app)
+  expect app.game.ticks == 10 and app.game.driver.spot == spot
+}
+
+test "a drive ends in a tally, and n starts the next river" {
+  game = Game.new(drive_in(with_run_out("#============#\n#..AAAA......#", 1)), Cell { x: 0, y: 0 })
+  var app = App { river_number: 4, game, is_paused: false }, session = ui.Session.new((80, 24))
+  _ = second_after("", edit session, edit app)
+  text = second_after(" ", edit session, edit app)
+  expect text.contains("Delivered               160 board feet") and text.contains("Every stick!")
+
+  expect second_after("n", edit session, edit app).contains("Delivered 0 ft")
+  expect app.river_number == 5 and app.game.drive.river == Game.generate(5).drive.river
+}
+
+test "z and x shove, and Space pries" {
+  var game = Game.new(drive_in(two_rocks), Cell { x: 5, y: 8 }), session = ui.Session.new((80, 24))
+  session.send_keys("zzx")
+  _ = render(edit session, edit game)
+  expect game.driver.spot.cell == Cell { x: 4, y: 8 }
+  session.send_keys("k ")
+  expect render(edit session, edit game).text().contains("Run for the bank!")
 }
 
 test "the driver is in view on a screen of any size" (columns: u8, rows: u8) {

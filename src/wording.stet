@@ -1,6 +1,56 @@
 // What the game says. Each line fits in 80 columns.
-import ./game { Notice }
+import ./game { Game, Notice }
 import ./pile { Reading }
+
+pub const instructions = """
+  The ice is out. Bring the winter's timber down to the mill before
+  the high water ends. Your score is the board feet delivered.
+
+  Arrows, hjkl  Hop to the nearest footing, over two cells of water
+                at most. On the bank, up and down follow the shore.
+  z  x          Shove left or right with your pole.
+  t             Test the log under you for strain.
+  Space         Pry the log under you.
+
+  The big red pines wedge on rocks and sand, and others stack up
+  behind them. The strain runs downstream, from log to log, and the
+  one that bears the most is the key. Pry it before the water tops
+  the banks, and then run: a tumbling log throws you if you stand
+  still. Stepping stones lead out to every rock and bar.
+
+  Enter drive on     p pause     q quit
+  """
+
+table verdict(percent_delivered: Int) -> Str {
+  100     => "Every stick! They'll be singing about this drive."
+  90..=99 => "A fine drive. The mill will run all summer."
+  60..=89 => "A fair drive, though the river took its share."
+  1..=59  => "A thin year. The boss has little to say to you."
+  else    => "The saws stand idle."
+}
+
+pub fn tally(game: Game) -> Text {
+  drive = game.drive
+  rows = [
+    ("Delivered", drive.delivered),
+    ("Lost to floods", drive.lost),
+    ("Left on the river", drive.cut - drive.delivered - drive.lost),
+  ]
+
+  var text = ""
+  for (title, feet) in rows {
+    text.add("{title.pad_end(20)}{feet.with_commas().pad_start(7)} board feet\n")
+  }
+
+  text.add("{"Dunkings".pad_end(20)}{"{game.driver.dunkings}".pad_start(7)}\n\n")
+  text.add(verdict(if drive.cut == 0 { 100 } else { 100 * drive.delivered / drive.cut }))
+  text + "\n\nn next river     r this one again     q quit"
+}
+
+pub fn score(river_number: u32, game: Game) -> Text {
+  feet = "{game.drive.delivered.with_commas()} of {game.drive.cut.with_commas()} board feet"
+  "River {river_number}: you delivered {feet}."
+}
 
 pub fn notice(what: Notice) -> Text {
   match what {

@@ -12,6 +12,7 @@ const look_aside = 8
 // could block each other in a funnel forever, with no key log to free.
 const patience = 12
 
+const slack_width = 2
 const running_speed = 55
 
 // In hundredths of a row for each tick. Narrow water is fast, and so is midstream.
@@ -19,7 +20,7 @@ pub fn speed(river: River, log: Timber) -> Int {
   if log.is_running() { return running_speed + 3 * (log.id % 4) }
   row = river.rows[log.y]
   from_middle = ((log.x + log.right()) / 2 - row.middle()).abs()
-  12 + 280 / row.width() - 12 * from_middle / row.width() + log.id % 4
+  9 + 240 / row.width() - 10 * from_middle / row.width() + log.id % 4
 }
 
 // Whether `log` would be clear of the others. It may be a moved copy of one of them.
@@ -84,13 +85,14 @@ fn swerves(river: River, log: Timber, edit rng: Rng) -> List<Timber> {
     return moves
   }
 
-  // With a clear lane it wanders a little, and tends to swing broadside.
+  // With a clear lane it wanders a little, and tends to swing broadside. A big pine keeps to
+  // the deep water in midstream.
   inward = toward_middle(river, log)
   wander = match rng.below(100) {
     0..=8 => log.moved(inward, 1)
-    9..=14 => log.moved(-inward, 1)
-    15..=17 if log.lie is :along => log.turned(log.length / 2)
-    18 if not log.is_big_pine() => log.turned(log.length / 2)
+    9..=14 if not log.is_big_pine() => log.moved(-inward, 1)
+    15..=16 if log.lie is :along => log.turned(log.length / 2)
+    17 if not log.is_big_pine() => log.turned(log.length / 2)
     else => return []
   }
 
@@ -107,12 +109,34 @@ fn slide_off(river: River, logs: [Timber], log: Timber) -> Timber {
   log
 }
 
+// The water beside a pile is slack, and there it doesn't turn any log from rocks and sand. That's
+// how a jam comes to hang on several logs.
+fn is_in_slack_water(logs: [Timber], is_held: [Bool], log: Timber) -> Bool {
+  for at, other in logs {
+    is_beside = other.x - slack_width <= log.right() and log.x <= other.right() + slack_width
+    if is_held[at] and is_beside and (other.y - log.bottom()).abs() <= look_ahead { return true }
+  }
+
+  false
+}
+
 // Where a log that nothing holds goes next, which may be where it is.
-pub fn next_place(river: River, logs: [Timber], log: Timber, edit rng: Rng) -> Timber {
+pub fn next_place(
+  river: River,
+  logs: [Timber],
+  is_held: [Bool],
+  log: Timber,
+  edit rng: Rng,
+) -> Timber {
   ahead = Timber { ..log.moved(0, 1), balks: 0 }
   can_go_ahead = has_room(logs, ahead)
   if can_go_ahead and log.balks >= patience { return ahead }
   if not is_lane_clear(river, log, 0) { return slide_off(river, logs, log) }
+
+  is_adrift = not log.is_running() and is_in_slack_water(logs, is_held, log)
+  if is_adrift and can_go_ahead and not meets(river, log, look_ahead, terrain => terrain is :bank) {
+    return ahead
+  }
 
   balks = if can_go_ahead { log.balks + 1 } else { log.balks }
   for swerve in swerves(river, log, edit rng) {

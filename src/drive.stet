@@ -7,11 +7,15 @@ import ./pile
 import ./river { River }
 import ./timber { Length, Timber, board_feet }
 
-// The winter's cut, as how many logs there are of each length.
-const winter_cut: [(Length, Int)] = [(3, 36), (4, 40), (5, 26), (6, 8)]
+// The winter's ordinary logs, as how many there are of each length.
+const winter_cut: [(Length, Int)] = [(3, 36), (4, 34), (5, 16)]
+
+// Big pines are spread evenly through it, so that trouble starts early and keeps coming.
+const big_pines = 4
+const logs_between_pines = 20
 
 // The chance on each tick that the landing rolls in another log.
-const launch_chance = 0.22
+const launch_chance = 0.18
 
 // How long a pried log groans before it goes, and how far below it the pile then runs.
 const loosening_ticks = 15
@@ -57,6 +61,10 @@ pub fn Drive.generate(seed: Int) -> Drive {
   var rng = random.new(seed)
   var stacked = winter_cut.flat_map(((length, count)) => List.filled(count, length))
   rng.shuffle(edit stacked)
+  for pine in 0..big_pines {
+    stacked.insert(stacked.size - 4 - pine * (logs_between_pines + 1), 6)
+  }
+
   river = River.generate(edit rng)
   Drive.new(river, [], stacked, rng)
 }
@@ -82,7 +90,7 @@ pub fn Drive.tick(edit self, spared: Cell? = none) -> List<Event> {
     // A run also ends when it fetches up against another pile.
     has_stopped = is_held[at] and @afloat[at].is_running()
     if has_stopped or current.has_run_out(@river, @afloat[at]) { @afloat[at].motion = :floating }
-    if not is_held[at] { @drift(at) }
+    if not is_held[at] { @drift(at, is_held) }
   }
 
   for at in reverse 0..@afloat.size {
@@ -156,12 +164,12 @@ fn Drive.wash_away(edit self, spared: Cell?) -> Bool {
   true
 }
 
-fn Drive.drift(edit self, at: Size) {
+fn Drive.drift(edit self, at: Size, is_held: [Bool]) {
   @afloat[at].progress += current.speed(@river, @afloat[at])
   if @afloat[at].progress < 100 { return }
 
   @afloat[at].progress -= 100
-  @afloat[at] = current.next_place(@river, @afloat, @afloat[at], edit @rng)
+  @afloat[at] = current.next_place(@river, @afloat, is_held, @afloat[at], edit @rng)
 }
 
 fn Drive.deliver(edit self, at: Size) { @delivered += board_feet(@afloat.remove(at).length) }
@@ -171,9 +179,10 @@ fn Drive.launch(edit self) {
   length = @stacked.last() else return
   row = @river.rows[1]
   var log = Timber { id: @next_id, x: row.left, y: 1, lie: :across, length }
-  if not log.is_big_pine() and @rng.chance(0.25) { log.lie = :along }
+  if not log.is_big_pine() and @rng.chance(0.3) { log.lie = :along }
   log.x += @rng.between(0, row.right - log.right())
-  if not current.has_room(@afloat, log) or not current.is_in_open_water(@river, log) { return }
+  is_clear = current.is_in_open_water(@river, log) and not log.is_aground(@river)
+  if not is_clear or not current.has_room(@afloat, log) { return }
 
   _ = @stacked.pop()
   @afloat.push(log)

@@ -162,3 +162,24 @@ test "a flood spares the log that the driver is on" {
   for _ in 0..600 { _ = drive.tick(Cell { x: 4, y: 1 }) }
   expect drive.lost == 0
 }
+
+test "beside a pile the water is slack, and an ordinary log wedges too" {
+  picture = """
+    #============#
+    #.......BBBB.#
+    #............#
+    #..AAAA......#
+    #...*....*...#
+    """
+  var drive = drive_in(with_run_out(picture))
+  drive.run(100)
+  expect drive.held_letters() == "AB"
+}
+
+test "no log is launched aground" (seed: Seed) {
+  var drive = Drive.generate(seed)
+  for _ in 0..100 {
+    drive.run(1)
+    expect not drive.afloat.any(log => log.y == 1 and log.is_aground(drive.river))
+  }
+}

@@ -7,7 +7,7 @@ pub type Level = Int where 0 <= it <= crest
 
 // The level a tick later. `stacked` is how many logs are caught behind the first in their piles.
 pub fn next_level(level: Level, stacked: Size) -> Level {
-  if stacked == 0 { max(level - 8, 0) } else { min(level + min(2 + stacked / 6, 6), crest) }
+  if stacked == 0 { max(level - 8, 0) } else { min(level + min(2 + stacked / 15, 4), crest) }
 }
 
 // Breaking part of a jam lets out that part of the water.

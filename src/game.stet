@@ -7,10 +7,10 @@ import ./pile
 pub const ticks_per_second = 10
 
 // The drive has been under way for this long when the player joins it.
-const head_start_ticks = 150
+const head_start_ticks = 220
 
 // The spring high water lasts this long. Timber that isn't at the mill by then is left to rot.
-const season_ticks = 6 * 60 * ticks_per_second
+const season_ticks = 8 * 60 * ticks_per_second
 
 const notice_ticks = 50
 

@@ -10,6 +10,10 @@ pub table Side | dx: Int {
   right        | 1
 }
 
+pub fn Side.opposite(self) -> Side {
+  if self is :left { :right } else { :left }
+}
+
 pub table Direction | dx: Int | dy: Int {
   left              | -1      | 0
   up                | 0       | -1

@@ -113,11 +113,15 @@ fn River.add_hazards(edit self, reach: Reach, edit rng: Rng) {
   side: Side = if rng.chance(0.5) { :left } else { :right }
   match reach {
     :landing | :mill_pond => {}
-    :split_rock => @add_island(:rock, middle, y, [2], side)
-    :moose_bar => @add_island(:sand, middle + 2 * side.dx, y - 1, [1, 2, 3, 3, 2, 1], side)
+    :split_rock => @add_island(:rock, middle + 1, y, [3], side)
+    :moose_bar => {
+      @add_island(:sand, middle + 2 * side.dx, y - 1, [2, 3, 4, 3, 2, 1], side)
+      @add_island(:rock, middle - 4 * side.dx, y - 1, [1], side.opposite())
+    }
     :narrows => @add_island(:rock, middle + 2 * side.dx, y, [1], side)
     :devils_teeth => for offset in [-5, 0, 5] {
-      @add_island(:rock, middle + offset, y + rng.between(-2, 2), [1], side)
+      toward: Side = if offset == 0 { side } else if offset < 0 { :left } else { :right }
+      @add_island(:rock, middle + offset, y + rng.between(-1, 1), [1], toward)
     }
   }
 }

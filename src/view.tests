@@ -104,7 +104,7 @@ test "the gauges show the score, the rising water and the way to the jam" {
   var game = Game.new(drive_in(two_rocks), Cell { x: 0, y: 14 }), session = ui.Session.new((80, 24))
   for _ in 0..150 { game.tick() }
   text = render(edit session, edit game).text()
-  expect text.contains("Delivered 180 ft") and text.contains("Water ███░░░░░░░  Time 5:45")
+  expect text.contains("Delivered 180 ft") and text.contains("Water ███░░░░░░░  Time 7:45")
   expect text.contains("Safe · ↑ ↓ ·")
   expect text.contains("JAM!") and text.contains("JAM of 5 logs 8 rows upstream ↑")
 }

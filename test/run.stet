@@ -30,7 +30,7 @@ fn main() {
   var screen = tui.Pane.new(80, 24, 0)
   wait_for(terminal, edit screen, "Spring Log Drive")
   terminal.add("\r".bytes)
-  wait_for(terminal, edit screen, "Time 5:59")
+  wait_for(terminal, edit screen, "Time 7:59")
   terminal.add("t".bytes)
   wait_for(terminal, edit screen, "No strain")
   terminal.add("q".bytes)

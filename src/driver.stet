@@ -35,11 +35,13 @@ pub fn Driver.new(river: River, logs: [Timber], cell: Cell) -> Driver {
 
 pub fn Driver.can_act(self) -> Bool { @spot.footing is :ground | :log(_, _) }
 
+fn Spot.on(log: Timber, cell: Cell) -> Spot {
+  Spot { cell, footing: :log(log.id, cell.x - log.x + cell.y - log.y) }
+}
+
 // What there is to stand on at `cell`. Wood is on top of anything else.
 fn spot_at(river: River, logs: [Timber], cell: Cell) -> Spot? {
-  if logs.first_where(log => log.covers(cell)) is some(log) {
-    return Spot { cell, footing: :log(log.id, cell.x - log.x + cell.y - log.y) }
-  }
+  if logs.first_where(log => log.covers(cell)) is some(log) { return Spot.on(log, cell) }
 
   is_firm = river.contains(cell) and river.terrain(cell.x, cell.y) is not :water
   if is_firm { Spot { cell, footing: :ground } } else { none }
@@ -122,6 +124,13 @@ pub fn Driver.glimpse(edit self, logs: [Timber]) {
 pub fn Driver.ride(edit self, river: River, logs: [Timber]) {
   on_the_boom = Spot { cell: Cell { x: @spot.cell.x, y: river.boom_row() }, footing: :ground }
   @spot = @spot.among(logs) else on_the_boom
+
+  // Only the bank and the planks are out of a run's way. Elsewhere, the driver has to climb aboard.
+  cell = @spot.cell
+  if @spot.footing is not :ground or river.terrain(cell.x, cell.y) is :bank | :planks { return }
+  if logs.first_where(log => log.is_running() and log.covers(cell)) is some(log) {
+    @spot = Spot.on(log, cell)
+  }
 }
 
 // The position in `logs` of the log that the driver is on.

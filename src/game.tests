@@ -171,3 +171,12 @@ test "the game ends when the high water does, even with a log still stranded" {
   game.run(10)
   expect game.is_over() and game.seconds_left() == 0 and game.drive.delivered == 0
 }
+
+test "a rock is no refuge from a run" {
+  var game = game_in(with_run_out(small_jam), 7, 3)
+  game.pry()
+  game.hop(:down)
+  expect game.driver.spot.footing == :ground
+  game.run(20)
+  expect game.driver.spot.footing is :log(0, _) and game.driver.dunkings == 0
+}

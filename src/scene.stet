@@ -10,7 +10,7 @@ import ./timber { Timber }
 
 const water_blue = Color.numbered(24)
 const ripple_blue = Color.numbered(74)
-const deep_blue = Color.numbered(18)
+const deep_blue = Color.numbered(25)
 const flooded_green = Color.numbered(30)
 const foam_white = Color.numbered(195)
 const forest_green = Color.numbered(22)
@@ -64,8 +64,8 @@ fn Backwater.covers(self, river: River, x: Int, y: Int) -> Bool {
 }
 
 const mill = [
-  "    ▄▄█▄▄▄▄▄▄▄▄▄▄▄▄▄▄    ",
-  "  ▄██████████████████▄   ",
+  "     ▄▄█▄▄▄▄▄▄▄▄▄▄▄▄     ",
+  "  ▄██████████████████▄  ",
   "   █ ▪ ▪ SAWMILL ▪ ▪ █ ≡≡",
   "   █▄▄▄▄▄▄▄▄▄▄▄▄▄▄▄▄▄█≡≡≡",
 ]
@@ -108,7 +108,10 @@ fn terrain_look(river: River, x: Int, y: Int, ticks: Int) -> (Str, Style) {
     :water => water_look(river, x, y, ticks)
     :stone => ("▗▄▖", Style { color: :numbered(109), background: water_blue })
     :planks => ("╪╪╪", Style { color: :numbered(180), background: :numbered(58) })
-    :rock => ("▟█▙", Style { color: :numbered(250), background: water_blue })
+    :rock => (
+      rock_glyph(river.terrain(x - 1, y) is :rock, river.terrain(x + 1, y) is :rock),
+      Style { color: :numbered(250), background: water_blue },
+    )
     :sand => ("░░░", Style { color: :numbered(180), background: :numbered(186) })
     :bank => {
       row = river.rows[y]
@@ -116,6 +119,13 @@ fn terrain_look(river: River, x: Int, y: Int, ticks: Int) -> (Str, Style) {
       if is_shore { shore_look(x, y) } else { woods_look(x, y) }
     }
   }
+}
+
+table rock_glyph(has_rock_on_left: Bool, has_rock_on_right: Bool) -> Str {
+  false | false => "▟█▙"
+  false | true  => "▟██"
+  true  | false => "██▙"
+  true  | true  => "███"
 }
 
 fn water_look(river: River, x: Int, y: Int, ticks: Int) -> (Str, Style) {

@@ -24,9 +24,6 @@ const run_rows = 14
 // While the river is over its banks, it takes a log this often.
 const washout_ticks = 12
 
-// `let_go` has how many logs were released, including the one that was pried.
-pub type Event = let_go(Int) | washed_away
-
 pub type Pry = gave | pinned | already_free
 
 pub type Shove = moved | blocked | under_strain
@@ -71,19 +68,16 @@ pub fn Drive.generate(seed: Int) -> Drive {
 
 pub fn Drive.is_finished(self) -> Bool { @afloat.is_empty() and @stacked.is_empty() }
 
-// `spared` is where the driver is. A flood never takes the log that's there.
-pub fn Drive.tick(edit self, spared: Cell? = none) -> List<Event> {
-  var events = List<Event>()
+// Returns how many logs let go. `spared` is where the driver is, and a flood never takes the log
+// that's there.
+pub fn Drive.tick(edit self, spared: Cell? = none) -> Int {
+  var released = 0
   for at in 0..@afloat.size {
     :loosening(ticks) = @afloat[at].motion else continue
-    if ticks > 1 {
-      @afloat[at].motion = :loosening(ticks - 1)
-    } else {
-      events.push(:let_go(@let_go(at)))
-    }
+    if ticks > 1 { @afloat[at].motion = :loosening(ticks - 1) } else { released += @let_go(at) }
   }
 
-  if @rise() and @wash_away(spared) { events.push(:washed_away) }
+  if @rise() { @wash_away(spared) }
 
   is_held = pile.held(@river, @afloat)
   for at in 0..@afloat.size {
@@ -98,7 +92,7 @@ pub fn Drive.tick(edit self, spared: Cell? = none) -> List<Event> {
   }
 
   if @rng.chance(launch_chance) { @launch() }
-  events
+  released
 }
 
 // A pole can move a log one cell sideways, unless it's holding others back.
@@ -151,17 +145,16 @@ fn Drive.rise(edit self) -> Bool {
 }
 
 // The flood takes the farthest upstream of the jammed logs that hold nothing, so that it never
-// frees another. Returns false if there's none to take.
-fn Drive.wash_away(edit self, spared: Cell?) -> Bool {
+// frees another.
+fn Drive.wash_away(edit self, spared: Cell?) {
   jammed = pile.piles(@river, @afloat).filter(found => found.is_jam()).flat_map(jam => jam.members)
   loose_ends = jammed.filter(at => {
     is_spared = spared is some(cell) and @afloat[at].covers(cell)
     not is_spared and not @afloat.any(other => other.rests_on(@afloat[at]))
   })
 
-  taken = loose_ends.min_by(at => @afloat[at].y) else return false
+  taken = loose_ends.min_by(at => @afloat[at].y) else return
   @lost += board_feet(@afloat.remove(taken).length)
-  true
 }
 
 fn Drive.drift(edit self, at: Size, is_held: [Bool]) {

@@ -78,8 +78,8 @@ test "left alone, a drive jams, with its logs apart and all accounted for" (seed
 
 fn Drive.running_letters(self) -> Text { letters(@afloat.filter(log => log.is_running())) }
 
-// Pries a log, and returns what happens when it goes.
-fn Drive.free(edit self, at: Size) -> List<Event> {
+// Pries a log, and returns how many let go.
+fn Drive.free(edit self, at: Size) -> Int {
   expect @pry(at) == :gave
   @run(loosening_ticks - 1)
   expect @running_letters() == ""
@@ -97,12 +97,12 @@ test "freeing a log releases just the logs that it was holding" {
 
   // D rests on both A and B, so it stays, with F, until both have gone.
   var drive = drive_in(picture)
-  expect drive.free(0) == [:let_go(3)]
+  expect drive.free(0) == 3
   expect drive.running_letters() == "ACE" and drive.held_letters() == "BDF"
   drive.run(200)
   expect letters(drive.afloat) == "BDF" and drive.delivered == 160 + 90 + 90
 
-  expect drive.free(0) == [:let_go(3)]
+  expect drive.free(0) == 3
   drive.run(200)
   expect drive.is_finished() and drive.delivered == drive.cut
 }
@@ -123,7 +123,7 @@ test "a log that's wedged on the bank comes free, even with another pile hemming
     ###..B.......#
     ###..*.......#
     """))
-  expect drive.free(0) == [:let_go(1)]
+  expect drive.free(0) == 1
   drive.run(300)
   expect letters(drive.afloat) == "B"
 }
@@ -152,7 +152,8 @@ test "a flood takes logs from the tail of the jam" {
   var drive = drive_in(with_run_out(tower))
   drive.run(499)
   expect drive.lost == 0
-  expect drive.tick() == [:washed_away] and letters(drive.afloat) == "AB" and drive.lost == 90
+  drive.run(1)
+  expect letters(drive.afloat) == "AB" and drive.lost == 90
   drive.run(500)
   expect letters(drive.afloat) == "A" and drive.water == 0
 }

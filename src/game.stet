@@ -25,7 +25,6 @@ pub type Notice =
   | already_free
   | pinned
   | gave
-  | washed_away
   | freed_one
   | hauled(logs: Int)
   | tested(id: Int, pile.Reading)
@@ -63,12 +62,9 @@ pub fn Game.tick(edit self) {
   if @is_over() { return }
   @ticks += 1
   @driver.glimpse(@drive.afloat)
-  for event in @drive.tick(@driver.spot.cell) {
-    match event {
-      :let_go(count) => @tell(if count > 1 { :hauled(count) } else { :freed_one })
-      // This keeps happening, so it mustn't talk over the answer to a key.
-      :washed_away => if @notice() is none { @tell(:washed_away) }
-    }
+  released = @drive.tick(@driver.spot.cell)
+  if released > 0 {
+    @tell(if released > 1 { :hauled(released) } else { :freed_one })
   }
 
   @forget_freed_logs()

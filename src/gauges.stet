@@ -71,7 +71,8 @@ pub fn news(game: Game, piles: [Pile]) -> Run {
       text: " {wording.all_clear(game.drive.afloat.size + game.drive.stacked.size)}",
     }
 
-  text = " {wording.trouble(nearest.members.size, front(game, nearest) - y)} "
+  var text = " {wording.trouble(nearest.members.size, front(game, nearest) - y)} "
+  if game.drive.water == crest { text.add("  {wording.flooding} ") }
   Run { text, style: if nearest.is_jam() { alarm } else { Style { color: :yellow } } }
 }
 

@@ -65,7 +65,7 @@ fn Backwater.covers(self, river: River, x: Int, y: Int) -> Bool {
 
 const mill = [
   "     ▄▄█▄▄▄▄▄▄▄▄▄▄▄▄     ",
-  "  ▄██████████████████▄  ",
+  "  ▄███████████████████▄  ",
   "   █ ▪ ▪ SAWMILL ▪ ▪ █ ≡≡",
   "   █▄▄▄▄▄▄▄▄▄▄▄▄▄▄▄▄▄█≡≡≡",
 ]

@@ -107,4 +107,7 @@ test "the gauges show the score, the rising water and the way to the jam" {
   expect text.contains("Delivered 180 ft") and text.contains("Water ███░░░░░░░  Time 7:45")
   expect text.contains("Safe · ↑ ↓ ·")
   expect text.contains("JAM!") and text.contains("JAM of 5 logs 8 rows upstream ↑")
+
+  for _ in 0..350 { game.tick() }
+  expect render(edit session, edit game).text().contains("rows upstream ↑   FLOOD!")
 }

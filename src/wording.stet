@@ -63,7 +63,6 @@ pub fn notice(what: Notice) -> Text {
     :already_free => "This one is floating free."
     :pinned => "It won't budge: it's resting on other logs. Look farther downstream."
     :gave => "It's giving way! Run for the bank!"
-    :washed_away => "The river is over its banks, and carrying your logs off into the woods!"
     :freed_one => "That log is away, and nothing else goes with it."
     :hauled(count) => "She hauls! {logs(count)} let go at once."
     :tested(_, reading) => strain(reading)
@@ -80,6 +79,8 @@ fn strain(reading: Reading) -> Text {
     :key(count) => "It sings under {logs(count)}. This is the key log! Pry it with Space."
   }
 }
+
+pub const flooding = "FLOOD! It's taking your logs."
 
 pub fn all_clear(count: Int) -> Text { "The drive is running clear, with {logs(count)} to go." }
 

@@ -114,23 +114,29 @@ pub fn Drive.pry(edit self, at: Size) -> Pry {
   :gave
 }
 
-// Lifts one log off the ground, and sets running whatever is no longer held. Returns how many.
+// Lifts a log off the ground, along with all that it alone was holding. Returns how many go.
 fn Drive.let_go(edit self, key: Size) -> Int {
-  was_held = pile.held(@river, @afloat)
-  running = timber.Motion.running(@afloat[key].bottom() + run_rows)
-  @afloat[key].motion = running
+  require key < @afloat.size
+  claim @afloat.size == (old @afloat).size
 
-  is_held = pile.held(@river, @afloat)
-  var released = 0
-  for at in 0..@afloat.size {
-    if was_held[at] and not is_held[at] {
-      @afloat[at].motion = running
-      released += 1
-    }
+  // A log is set running if it pressed on the key and nothing else holds it. No other is touched.
+  claim every at, log in old @afloat {
+    is_released = pile.presses_on(old @afloat, at, key)
+      and not pile.is_held_elsewhere(@river, old @afloat, at, key)
+    if is_released { @afloat[at].is_running() } else { at == key or @afloat[at] == log }
   }
 
+  is_going = pile.held_only_by(@river, @afloat, key)
+  released = is_going.count(goes => goes)
   if released > 0 {
-    @water = flood.after_release(@water, released, was_held.count(is_on => is_on))
+    @water = flood.after_release(@water, released, pile.held(@river, @afloat).count(is_on => is_on))
+  }
+
+  // The key itself stays if another log has lodged under it since it was pried.
+  running = timber.Motion.running(@afloat[key].bottom() + run_rows)
+  @afloat[key].motion = :floating
+  for at in 0..@afloat.size {
+    if is_going[at] { @afloat[at].motion = running }
   }
 
   released

@@ -3,17 +3,83 @@
 import ./river { River }
 import ./timber { Timber }
 
+// Whether a chain of logs, each resting on the next, leads from `above` down to `base`. This is
+// what the claims mean by one log pressing on another. Every log presses on itself.
+pub spec fn presses_on(logs: [Timber], above: Int, base: Int) -> Bool {
+  require 0 <= above < logs.size
+  decreases 1000 - logs[above].y
+
+  above == base or any next in 0..logs.size {
+    logs[above].rests_on(logs[next]) and presses_on(logs, next, base)
+  }
+}
+
+spec fn presses_on_any(logs: [Timber], above: Int, bases: [Bool]) -> Bool {
+  require 0 <= above < logs.size, bases.size == logs.size
+
+  any base in 0..logs.size { bases[base] and presses_on(logs, above, base) }
+}
+
+// Every base is marked, and nothing is marked without a reason.
+spec fn is_justified(logs: [Timber], bases: [Bool], marked: [Bool]) -> Bool {
+  bases.size == logs.size and marked.size == logs.size and every at in 0..logs.size {
+    (marked[at] or not bases[at]) and (presses_on_any(logs, at, bases) or not marked[at])
+  }
+}
+
+// Whatever rests on a marked log among the first `count` is marked too.
+spec fn has_spread(logs: [Timber], marked: [Bool], count: Int) -> Bool {
+  marked.size == logs.size and count <= logs.size and every below in 0..count {
+    every above in 0..logs.size {
+      if marked[below] and logs[above].rests_on(logs[below]) { marked[above] }
+    }
+  }
+}
+
+proof fn marks_climb(logs: [Timber], marked: [Bool], above: Int, base: Int) {
+  require has_spread(logs, marked, logs.size), 0 <= above < logs.size, 0 <= base < logs.size
+  claim if marked[base] and presses_on(logs, above, base) { marked[above] }
+  decreases 1000 - logs[above].y
+
+  prove every next in 0..logs.size {
+    if logs[above].rests_on(logs[next]) and marked[base] and presses_on(logs, next, base) {
+      marked[next]
+    }
+  } by {
+    if logs[above].rests_on(logs[next]) { marks_climb(logs, marked, next, base) }
+  }
+}
+
 // Marks the logs in `bases`, and each log that rests on a marked one.
 fn pressing_on(logs: [Timber], bases: [Bool]) -> List<Bool> {
   require bases.size == logs.size
+  claim result.size == logs.size
+  claim every at in 0..logs.size { result[at] == presses_on_any(logs, at, bases) }
 
   var marked = copy bases, is_growing = true
+  prove every at in 0..logs.size { presses_on(logs, at, at) }
   while is_growing {
+    invariant is_justified(logs, bases, marked)
+    invariant is_growing or has_spread(logs, marked, logs.size)
+
     is_growing = false
     for below in 0..logs.size {
+      invariant is_justified(logs, bases, marked)
+      invariant is_growing or has_spread(logs, marked, below)
+
       if not marked[below] { continue }
       for above in 0..logs.size {
+        invariant is_justified(logs, bases, marked) and marked[below]
+        invariant is_growing or has_spread(logs, marked, below)
+        invariant every at in 0..above {
+          if logs[at].rests_on(logs[below]) { marked[at] }
+        }
+
         if not marked[above] and logs[above].rests_on(logs[below]) {
+          prove every base in 0..logs.size {
+            if presses_on(logs, below, base) { presses_on(logs, above, base) }
+          }
+
           marked[above] = true
           is_growing = true
         }
@@ -21,17 +87,57 @@ fn pressing_on(logs: [Timber], bases: [Bool]) -> List<Bool> {
     }
   }
 
+  prove every at in 0..logs.size {
+    every base in 0..logs.size {
+      if marked[base] and presses_on(logs, at, base) { marked[at] }
+    }
+  } by {
+    marks_climb(logs, marked, at, base)
+  }
+
   marked
 }
 
 // Marks the logs that the current can't move.
 pub fn held(river: River, logs: [Timber]) -> List<Bool> {
+  claim result.size == logs.size
+  claim every at in 0..logs.size {
+    result[at]
+      == any base in 0..logs.size { logs[base].is_aground(river) and presses_on(logs, at, base) }
+  }
+
   pressing_on(logs, logs.map(log => log.is_aground(river)))
 }
 
 // Marks the log `at`, and all that press on it, directly or through others.
 pub fn load(logs: [Timber], at: Size) -> List<Bool> {
+  require at < logs.size
+  claim result.size == logs.size
+  claim every other in 0..logs.size { result[other] == presses_on(logs, other, at) }
+
   pressing_on(logs, List.filled_by(logs.size, other => other == at))
+}
+
+// Marks the logs that nothing would hold if the log `key` were off the ground.
+pub fn held_only_by(river: River, logs: [Timber], key: Size) -> List<Bool> {
+  require key < logs.size
+  claim result.size == logs.size
+  claim every at in 0..logs.size {
+    result[at] == (presses_on(logs, at, key) and not is_held_elsewhere(river, logs, at, key))
+  }
+
+  other_bases = List.filled_by(logs.size, at => at != key and logs[at].is_aground(river))
+  is_held_by_others = pressing_on(logs, other_bases)
+  is_on_key = load(logs, key)
+  List.filled_by(logs.size, at => is_on_key[at] and not is_held_by_others[at])
+}
+
+pub spec fn is_held_elsewhere(river: River, logs: [Timber], at: Int, key: Int) -> Bool {
+  require 0 <= at < logs.size
+
+  any base in 0..logs.size {
+    base != key and logs[base].is_aground(river) and presses_on(logs, at, base)
+  }
 }
 
 // How many other logs press on this one.

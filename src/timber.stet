@@ -41,7 +41,17 @@ pub fn Timber.bottom(self) -> Int {
   if @lie is :along { @y + @length - 1 } else { @y }
 }
 
+// Where the log's wood is, for claims.
+pub spec fn Timber.is_at(self, x: Int, y: Int) -> Bool {
+  match @lie {
+    :across => y == @y and @x <= x < @x + @length
+    :along => x == @x and @y <= y < @y + @length
+  }
+}
+
 pub fn Timber.covers(self, cell: Cell) -> Bool {
+  claim result == @is_at(cell.x, cell.y)
+
   @x <= cell.x <= @right() and @y <= cell.y <= @bottom()
 }
 
@@ -55,18 +65,45 @@ fn Timber.shares_a_column(self, other: Timber) -> Bool {
 }
 
 pub fn Timber.overlaps(self, other: Timber) -> Bool {
+  claim result == any x: Int {
+    any y: Int { @is_at(x, y) and other.is_at(x, y) }
+  }
+
+  spec column = max(@x, other.x)
+  spec row = max(@y, other.y)
+  prove if @shares_a_column(other) and @y <= other.bottom() and other.y <= @bottom() {
+    @is_at(column, row) and other.is_at(column, row)
+  }
+
   @shares_a_column(other) and @y <= other.bottom() and other.y <= @bottom()
 }
 
 // Whether the current presses this log against `other`. Lying side by side doesn't count.
 pub fn Timber.rests_on(self, other: Timber) -> Bool {
+  // For logs that are apart, it means that on the screen, one is directly above the other
+  // somewhere.
+  claim if not @overlaps(other) {
+    result == any x: Int {
+      any y: Int { @is_at(x, y) and other.is_at(x, y + 1) }
+    }
+  }
+
+  spec column = max(@x, other.x)
+  prove if other.y == @bottom() + 1 and @shares_a_column(other) {
+    @is_at(column, @bottom()) and other.is_at(column, @bottom() + 1)
+  }
+
   other.y == @bottom() + 1 and @shares_a_column(other)
 }
 
 // Whether the current presses it against rock, sand or bank.
 pub fn Timber.is_aground(self, river: River) -> Bool {
+  claim result
+    == (not @is_running()
+      and any x in @x..@right() + 1 { river.terrain(x, @bottom() + 1).stops_logs })
+
   if @is_running() { return false }
-  for x in @x..=@right() {
+  for x in @x..@right() + 1 {
     if river.terrain(x, @bottom() + 1).stops_logs { return true }
   }
 

@@ -75,6 +75,8 @@ fn way_around(river: River, log: Timber) -> Int {
 
 // The moves that a log tries before going straight on, best first.
 fn swerves(river: River, log: Timber, edit rng: Rng) -> List<Timber> {
+  claim every swerve in result { swerve.id == log.id and swerve.length == log.length }
+
   if not is_lane_clear(river, log, look_ahead) {
     dx = way_around(river, log)
     var moves: List<Timber> = [log.moved(dx, 1), log.moved(dx, 0)]
@@ -128,6 +130,9 @@ pub fn next_place(
   log: Timber,
   edit rng: Rng,
 ) -> Timber {
+  claim result.id == log.id and result.length == log.length
+  claim has_room(logs, result) or (result.x, result.y, result.lie) == (log.x, log.y, log.lie)
+
   ahead = Timber { ..log.moved(0, 1), balks: 0 }
   can_go_ahead = has_room(logs, ahead)
   if can_go_ahead and log.balks >= patience { return ahead }

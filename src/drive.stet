@@ -42,6 +42,22 @@ pub type Drive {
   next_id: Int,
   rng: Rng,
 }
+  // No timber vanishes or counts twice.
+  claim @delivered
+      + @lost
+      + @afloat.sum(log => board_feet(log.length))
+      + @stacked.sum(length => board_feet(length))
+    == @cut
+  // Logs are solid, and an id names only one.
+  claim are_apart(@afloat), every log in @afloat { log.id < @next_id }
+
+spec fn are_apart(logs: [Timber]) -> Bool {
+  every a in 0..logs.size {
+    every b in 0..logs.size {
+      a == b or (logs[a].id != logs[b].id and not logs[a].overlaps(logs[b]))
+    }
+  }
+}
 
 pub fn Drive.new(
   take river: River,
@@ -49,6 +65,8 @@ pub fn Drive.new(
   take stacked: List<Length>,
   rng: Rng,
 ) -> Drive {
+  proved require are_apart(afloat)
+
   cut = afloat.sum(log => board_feet(log.length)) + stacked.sum(length => board_feet(length))
   next_id = afloat.map(log => log.id + 1).max() else 0
   Drive { river, afloat, stacked, cut, next_id, rng }
@@ -108,6 +126,9 @@ pub fn Drive.shove(edit self, at: Size, side: Side) -> Shove {
 
 // Any wedged log can be pried, whether or not it's the key.
 pub fn Drive.pry(edit self, at: Size) -> Pry {
+  require at < @afloat.size
+  claim (result is :gave) == pile.is_wedged(@river, old @afloat, at)
+
   if not pile.held(@river, @afloat)[at] { return :already_free }
   if not pile.is_wedged(@river, @afloat, at) { return :pinned }
   if @afloat[at].motion is :floating { @afloat[at].motion = :loosening(loosening_ticks) }

@@ -92,8 +92,34 @@ fn Driver.late_aim(self, river: River, direction: Direction) -> Spot? {
   none
 }
 
+spec fn has_wood_ahead(logs: [Timber], from: Cell, direction: Direction) -> Bool {
+  any log in logs {
+    any distance in 1..=3 {
+      log.is_at(from.x + direction.dx * distance, from.y + direction.dy * distance)
+    }
+  }
+}
+
+spec fn Driver.saw_wood_ahead(self, direction: Direction) -> Bool {
+  any seen in @glimpses {
+    @spot.among(seen) is some(from) and has_wood_ahead(seen, from.cell, direction)
+  }
+}
+
 // Firm ground gives time to look before leaping, so only a hop from a log can end in the water.
 pub fn Driver.hop(edit self, river: River, logs: [Timber], direction: Direction) -> Hop {
+  // Wood within reach keeps the driver dry, whether it's there now or was a moment ago.
+  claim if (old self).can_act() and has_wood_ahead(logs, (old @spot).cell, direction) { @can_act() }
+  claim if (old self).can_act() and (old self).saw_wood_ahead(direction) { @can_act() }
+  claim (result is :dunked) == ((old self).can_act() and not @can_act())
+
+  // From a log, such a hop isn't just refused.
+  claim if old @spot.footing is :log(_, _) and has_wood_ahead(logs, (old @spot).cell, direction) {
+    result is :landed
+  }
+
+  claim if result is :landed { @balance == full_balance }
+
   if not @can_act() { return :balked }
 
   if (@aim(river, logs, direction) else @late_aim(river, direction)) is some(aimed) {
@@ -151,6 +177,10 @@ pub fn Driver.at_pole(self, logs: [Timber], side: Side) -> Size? {
 }
 
 pub fn Driver.tick(edit self, river: River, logs: [Timber]) {
+  // Nobody is thrown until the balance that the last hop gave has run out, a tick at a time.
+  claim if (old self).can_act() and old @balance > 0 { @can_act() }
+  claim @balance == old @balance - 1 or @balance == full_balance
+
   is_rolling = @spot.footing is :log(id, _) and logs.any(log => log.id == id and log.is_running())
   @balance = if is_rolling { @balance - 1 } else { full_balance }
   match @spot.footing {

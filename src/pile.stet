@@ -141,10 +141,70 @@ pub spec fn is_held_elsewhere(river: River, logs: [Timber], at: Int, key: Int) -
 }
 
 // How many other logs press on this one.
-pub fn strain(logs: [Timber], at: Size) -> Int { load(logs, at).count(is_on => is_on) - 1 }
+pub fn strain(logs: [Timber], at: Size) -> Int {
+  require at < logs.size
+
+  load(logs, at).count(is_on => is_on) - 1
+}
+
+// A player who follows the strain is always led downstream, toward the key.
+pub proof fn strain_grows_downstream(logs: [Timber], above: Size, below: Size) {
+  require above < logs.size, below < logs.size, logs[above].rests_on(logs[below])
+  claim strain(logs, above) < strain(logs, below)
+
+  prove every at in 0..logs.size {
+    if presses_on(logs, at, above) { presses_on(logs, at, below) and logs[at].y <= logs[above].y }
+  } by {
+    load_passes_down(logs, at, above, below)
+  }
+
+  prove presses_on(logs, below, below)
+
+  fewer_marks(load(logs, above), load(logs, below), below)
+}
+
+proof fn load_passes_down(logs: [Timber], at: Int, above: Int, below: Int) {
+  require 0 <= at < logs.size, 0 <= above < logs.size, 0 <= below < logs.size
+  require logs[above].rests_on(logs[below])
+  claim if presses_on(logs, at, above) {
+    presses_on(logs, at, below) and logs[at].y <= logs[above].y
+  }
+
+  decreases 1000 - logs[at].y
+
+  prove presses_on(logs, below, below)
+  prove every next in 0..logs.size {
+    if logs[at].rests_on(logs[next]) and presses_on(logs, next, above) {
+      presses_on(logs, next, below) and logs[next].y <= logs[above].y
+    }
+  } by {
+    if logs[at].rests_on(logs[next]) { load_passes_down(logs, next, above, below) }
+  }
+}
+
+// If `more` has all the marks of `fewer`, and one at `extra` too, it has more marks.
+proof fn fewer_marks(fewer: [Bool], more: [Bool], extra: Int) {
+  require fewer.size == more.size, every at in 0..more.size { more[at] or not fewer[at] }
+  claim fewer.count(is_on => is_on)
+      + Int(0 <= extra < more.size and more[extra] and not fewer[extra])
+    <= more.count(is_on => is_on)
+  decreases more.size
+
+  if more.size > 0 {
+    fewer_marks(fewer[..more.size - 1], more[..more.size - 1], extra)
+  }
+}
 
 // Whether a log is held by the ground alone, so that there's room to pry it off.
 pub fn is_wedged(river: River, logs: [Timber], at: Size) -> Bool {
+  require at < logs.size
+
+  // A held log can always be pried, unless it rests on another held log.
+  claim result
+    == (held(river, logs)[at] and every below in 0..logs.size {
+      not (logs[at].rests_on(logs[below]) and held(river, logs)[below])
+    })
+
   is_held = held(river, logs)
   for below, log in logs {
     if is_held[below] and logs[at].rests_on(log) { return false }

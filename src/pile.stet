@@ -57,29 +57,21 @@ fn pressing_on(logs: [Timber], bases: [Bool]) -> List<Bool> {
   claim every at in 0..logs.size { result[at] == presses_on_any(logs, at, bases) }
 
   var marked = copy bases, is_growing = true
-  prove every at in 0..logs.size { presses_on(logs, at, at) }
   while is_growing {
     invariant is_justified(logs, bases, marked)
+
+    // A pass that marks nothing shows that there's nothing left to mark.
     invariant is_growing or has_spread(logs, marked, logs.size)
 
     is_growing = false
     for below in 0..logs.size {
-      invariant is_justified(logs, bases, marked)
       invariant is_growing or has_spread(logs, marked, below)
 
       if not marked[below] { continue }
       for above in 0..logs.size {
-        invariant is_justified(logs, bases, marked) and marked[below]
         invariant is_growing or has_spread(logs, marked, below)
-        invariant every at in 0..above {
-          if logs[at].rests_on(logs[below]) { marked[at] }
-        }
 
         if not marked[above] and logs[above].rests_on(logs[below]) {
-          prove every base in 0..logs.size {
-            if presses_on(logs, below, base) { presses_on(logs, above, base) }
-          }
-
           marked[above] = true
           is_growing = true
         }
@@ -157,10 +149,6 @@ pub proof fn strain_grows_downstream(logs: [Timber], above: Size, below: Size) {
   } by {
     load_passes_down(logs, at, above, below)
   }
-
-  prove presses_on(logs, below, below)
-
-  fewer_marks(load(logs, above), load(logs, below), below)
 }
 
 proof fn load_passes_down(logs: [Timber], at: Int, above: Int, below: Int) {
@@ -172,26 +160,12 @@ proof fn load_passes_down(logs: [Timber], at: Int, above: Int, below: Int) {
 
   decreases 1000 - logs[at].y
 
-  prove presses_on(logs, below, below)
   prove every next in 0..logs.size {
     if logs[at].rests_on(logs[next]) and presses_on(logs, next, above) {
       presses_on(logs, next, below) and logs[next].y <= logs[above].y
     }
   } by {
     if logs[at].rests_on(logs[next]) { load_passes_down(logs, next, above, below) }
-  }
-}
-
-// If `more` has all the marks of `fewer`, and one at `extra` too, it has more marks.
-proof fn fewer_marks(fewer: [Bool], more: [Bool], extra: Int) {
-  require fewer.size == more.size, every at in 0..more.size { more[at] or not fewer[at] }
-  claim fewer.count(is_on => is_on)
-      + Int(0 <= extra < more.size and more[extra] and not fewer[extra])
-    <= more.count(is_on => is_on)
-  decreases more.size
-
-  if more.size > 0 {
-    fewer_marks(fewer[..more.size - 1], more[..more.size - 1], extra)
   }
 }
 

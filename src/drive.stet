@@ -121,6 +121,9 @@ pub fn Drive.shove(edit self, at: Size, side: Side) -> Shove {
   if not is_clear { return :blocked }
 
   @afloat[at] = shoved
+
+  // It may be off the ground now, with nothing left to let go of.
+  if shoved.motion is :loosening(_) { @afloat[at].motion = :floating }
   :moved
 }
 

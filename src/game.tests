@@ -180,3 +180,11 @@ test "a rock is no refuge from a run" {
   game.run(20)
   expect game.driver.spot.footing is :log(0, _) and game.driver.dunkings == 0
 }
+
+test "a stranded log that's pried and then shoved off just floats away" {
+  var game = game_in(with_run_out("#============#\n#AAA.........#\n##...........#"), 2, 1)
+  game.pry()
+  game.shove(:right)
+  game.run(250)
+  expect game.drive.is_finished() and game.driver.dunkings == 0
+}

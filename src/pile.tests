@@ -87,6 +87,15 @@ test "any heap agrees with the model, and its key logs are wedged" (placings: Li
   is_held = held(river, logs)
   expect is_held == stuck_in_model(river, logs)
 
+  // Taking a wedged log away frees, in the model, the same logs that it's said to hold alone.
+  for key in 0..logs.size {
+    if not is_wedged(river, logs, key) { continue }
+    var is_still_stuck = stuck_in_model(river, logs[..key] + logs[key + 1..])
+    is_still_stuck.insert(key, false)
+    freed = List.filled_by(logs.size, at => is_held[at] and not is_still_stuck[at])
+    expect held_only_by(river, logs, key) == freed
+  }
+
   found = piles(river, logs)
   for at in 0..logs.size {
     expect found.count(pile => pile.members.has(at)) == if is_held[at] { 1 } else { 0 }

@@ -1,7 +1,9 @@
 // Whole drives, played by a bot that has only the player's moves.
-import ./driver { Driver }
+import random
+import ./driver { Driver, full_balance }
 import ./game { Game }
 import ./grid { Cell, Direction, Side }
+import ./pictures { drive_in, two_rocks }
 import ./pile
 import ./river { River }
 import ./timber { Timber, board_feet }
@@ -104,4 +106,43 @@ test "there's plenty to do, and dawdling costs timber" {
     wait(edit idle, 5000)
     expect quick.drive.delivered > slow.drive.delivered > idle.drive.delivered
   }
+}
+
+// Presses keys at random, though it mostly looks before it hops.
+fn mash(edit game: Game, seed: Int, presses: Int) {
+  var rng = random.new(seed), landed_at = -full_balance - 1
+  for _ in 0..presses {
+    was_dry = game.driver.can_act()
+    match rng.below(12) {
+      0 => game.pry()
+      1 => game.test_strain()
+      2 | 3 => game.shove(Side.all[rng.below(2)])
+      4..=7 => {
+        direction = Direction.all[rng.below(4)]
+        is_safe = game.driver.aim(game.drive.river, game.drive.afloat, direction) is not none
+        if is_safe or rng.chance(0.05) { game.hop(direction) }
+        landed_at = if is_safe and was_dry { game.ticks } else { -full_balance - 1 }
+      }
+      else => wait(edit game, rng.between(1, 4))
+    }
+
+    if game.ticks <= landed_at + full_balance { expect game.driver.can_act() }
+    cell = game.driver.spot.cell
+    expect game.drive.river.contains(cell)
+    match game.driver.spot.footing {
+      :log(id, _) => expect game.drive.afloat.any(log => log.id == id and log.covers(cell))
+      :ground | :shivering(_) => expect game.drive.river.terrain(cell.x, cell.y) != :water
+      :swimming(_) => {}
+    }
+  }
+
+  expect_sound(game)
+}
+
+test "whatever keys are pressed, a dry driver has something to stand on" (seed: u32) {
+  set_time_limit(120s)
+  var on_a_river = Game.generate(seed)
+  var on_a_jam = Game.new(drive_in(two_rocks), Cell { x: 8, y: 6 })
+  mash(edit on_a_river, seed, 1000)
+  mash(edit on_a_jam, seed, 300)
 }

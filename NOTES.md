@@ -1,7 +1,8 @@
 # Notes
 
 ## Open questions
-None yet.
+- **Is being thrown by a running log allowed?** The spec says to run for the bank, and also that a hop onto wood never dunks you. So a running log throws only a driver who has stood still on it for a second and a half, with a warning. Every hop that lands starts that time again.
+- **What does the rising water do?** The spec doesn't say. Here it carries off timber once it tops the banks, and it never ends the game.
 
 ## Rules that must always hold
 1. **The pile is what it looks like.** A log is held only if it lies against rock, sand or bank, or against a log that's held. The key log is the one that the most logs press on.
@@ -10,3 +11,17 @@ None yet.
 4. **A hop that lands on wood that I can see never dunks me.**
 5. **My score is the timber that reached the mill.** No log vanishes or counts twice.
 6. **Logs are solid.** Two never lie in the same place.
+
+## Other rules
+- A jam is two or more held logs that rest on one another. A single stranded log doesn't raise the water.
+- If logs tie for the most strain, each is a key log.
+- Any wedged log can be pried, key or not. It lets go a second and a half later, and what it releases is worked out then.
+- Released logs run over rocks and sand, and over the bank if they're hemmed in. They settle once they're well past, or when they meet another pile.
+- A run sweeps a driver off a rock, a bar or a stepping stone and onto the timber. The bank, the dam and the boom are safe.
+- Every rock and bar has stepping stones to one bank. Logs float over the stones.
+- A hop from firm ground toward open water is refused. From a log, it's a dunking.
+- A dunking only costs time: a swim to firm ground, and two seconds of shivering.
+- A driver who rides a log to the mill steps onto the boom.
+- A pole can't move a held log that others rest on. Shoving a pried log cancels the pry.
+- A flood takes one log at a time from the upstream end of a jam, and never the one that the driver is on.
+- The drive ends when no timber is left on the way, or when the time is up. Quitting prints the score.

@@ -21,7 +21,7 @@ It needs a UTF-8 terminal, and is best at 80 by 24 or larger. It saves nothing.
           (══════)  ╭╮
       (════)        ││
         (══════)    ╰╯
-             4▼▼══════)    <- the key log, tested
+             4▼▼═══════)    <- the key log, tested
     ▗▖    ▗▖  ▟▙
 
 The current runs down the screen, so a log rests on whatever is directly below it. Its strain is the number of logs that press on it, directly or through others. The key log is the one under the most strain, and it's always hard against rock, sand or bank. Testing a log lights up all that press on it, and leaves its strain on show, with a ▼ wherever it bears. A log that rests on two wedges stays until both are gone.
@@ -29,7 +29,7 @@ The current runs down the screen, so a log rests on whatever is directly below i
 The big red pines start most jams, unless you pole them clear. While there's a jam the water rises, and once it tops the banks it carries logs away. You have eight minutes. The map on the right shows where the trouble is, and `Safe` shows which hops have somewhere to land.
 
 ## What's proved
-- A log counts as held exactly when it's aground, or a chain of logs, each directly above the next, leads from it to one that is.
+- A log counts as held exactly when it's aground, or a chain of logs, each directly above the next, leads from it to one that is. A running log rides over the ground, so it isn't aground.
 - A log bears more strain than any log that rests on it. A held log can be pried unless it rests on another held log. Sorting logs into piles, and picking the key of each, are only tested.
 - When a pried log lets go, it sets running exactly the logs that pressed on it and that nothing else holds, and leaves the others as they were. That those then float clear, and that the rest stay put, is only tested.
 - A hop with wood within reach doesn't dunk you, whether the wood is there now or is in one of the last few pictures that the game remembers. A hop that lands restores your balance, and a log can't throw you until that has run down, a tick at a time. That the screen shows that same wood, and that the pictures cover half a second, is only tested.

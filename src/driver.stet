@@ -148,6 +148,8 @@ pub fn Driver.glimpse(edit self, logs: [Timber]) {
 
 // Keeps the driver on a log that has moved. When it goes under the boom, the driver steps up.
 pub fn Driver.ride(edit self, river: River, logs: [Timber]) {
+  claim @can_act() == (old self).can_act() and @balance == old @balance
+
   on_the_boom = Spot { cell: Cell { x: @spot.cell.x, y: river.boom_row() }, footing: :ground }
   @spot = @spot.among(logs) else on_the_boom
 

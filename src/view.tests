@@ -1,7 +1,9 @@
 // A Session runs the view with no terminal.
 import random
-import ./grid { Cell }
-import ./pictures { drive_in, two_rocks, with_run_out }
+import ./drive { Drive }
+import ./grid { Cell, Side }
+import ./pictures { drive_in, letters, two_rocks, with_run_out }
+import ./tiles { tiles_on }
 
 fn render_app(edit session: ui.Session, edit app: App) -> Frame {
   session.render((edit provider) => with ui.View = edit provider { show(edit app) })
@@ -70,6 +72,57 @@ test "the driver is in view on a screen of any size" (columns: u8, rows: u8) {
   if columns >= 10 and rows >= 6 { expect text.contains("@") }
 }
 
+// The first two scroll sideways, and from 115 columns on, a cell is three columns wide.
+const screen_sizes: [(Int, Int)] = [(24, 12), (50, 20), (80, 24), (114, 24), (115, 24), (160, 50)]
+
+// A drive that has been left alone until it has a big jam, with the driver on the key log.
+fn on_a_key_log(seed: Int) -> Game {
+  var drive = Drive.generate(seed)
+  loop {
+    for _ in 0..50 { _ = drive.tick() }
+    piles = pile.piles(drive.river, drive.afloat)
+    jam = piles.first_where(found => found.members.size >= 8) else continue
+    return Game.new(drive, drive.afloat[jam.key_logs(drive.afloat)[0]].cell(1))
+  }
+}
+
+fn expect_true_picture(game: Game, size: (Int, Int)) {
+  var shown = copy game, session = ui.Session.new(size)
+  for cell, tile in tiles_on(render(edit session, edit shown), game.driver.spot.cell) {
+    expect tile.is_driver() == (cell == game.driver.spot.cell)
+    if tile.is_driver() { continue }
+
+    expect tile.is_wood() == game.drive.afloat.any(log => log.covers(cell))
+    if not tile.is_wood() and game.drive.river.contains(cell) {
+      expect tile.terrain() == game.drive.river.terrain(cell.x, cell.y)
+    }
+  }
+}
+
+test "every cell shows what's there, as a key log is tested, loosens and runs" {
+  var game = on_a_key_log(each(1..=3))
+  for size in screen_sizes { expect_true_picture(game, size) }
+  game.test_strain()
+  for size in screen_sizes { expect_true_picture(game, size) }
+
+  game.pry()
+  for _ in 0..6 {
+    for _ in 0..6 { game.tick() }
+    expect game.drive.afloat.any(log => log.motion is not :floating)
+    for size in screen_sizes { expect_true_picture(game, size) }
+  }
+}
+
+test "every cell shows what's there, from both banks and from the dam to the mill" {
+  drive = on_a_key_log(4).drive
+  for y in 0..=drive.river.boom_row() by 16 {
+    for side in Side.all {
+      game = Game.new(drive, Cell { x: drive.river.rows[y].shore(side), y })
+      for size in screen_sizes { expect_true_picture(game, size) }
+    }
+  }
+}
+
 // The wood and the driver are read off the screen, and not from the game. The key arrives up to 5
 // ticks after the frame that the player went by.
 test "a hop at wood on the screen never dunks, even if the key comes late" (seed: u16) {
@@ -98,6 +151,33 @@ test "t shows a log's strain and where it bears, and names the key log" {
   session.send_keys("t")
   text = render(edit session, edit game).text()
   expect text.contains(" 3▼▼══@/") and text.contains("It sings under 3 logs. This is the key log!")
+}
+
+test "t lights up just the logs that press on the tested one, and marks where that one bears" {
+  // The last part is the tested log's cells, each by its last character.
+  (x, y, lit, marks) = each(
+    (5, 6, "CDE", "3▼═/"),
+    (9, 6, "D", "1▼/"),
+    (6, 5, "", "0▼/▼▼"),
+    (3, 3, "E", "/1▼"),
+    (5, 8, "", "═/)"),
+  )
+
+  var game = Game.new(drive_in(two_rocks), Cell { x, y })
+  var session = ui.Session.new(each(screen_sizes[1..]))
+  session.send_keys("t")
+  shown = tiles_on(render(edit session, edit game), Cell { x, y })
+
+  logs = game.drive.afloat
+  for cell, tile in shown {
+    expect tile.style.underline
+      == logs.any(log => log.covers(cell) and lit.contains(letters([log])))
+  }
+
+  tested = logs.first_where(log => log.covers(Cell { x, y })) else panic("the driver is on a log")
+  for offset, mark in marks.char_list() {
+    expect shown.get(tested.cell(offset)) is some(tile) and tile.text.ends_with("{mark}")
+  }
 }
 
 test "the gauges show the score, the rising water and the way to the jam" {

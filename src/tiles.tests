@@ -1,0 +1,60 @@
+// Reads the river off a frame as a player would, for tests. It doesn't use the Camera: it finds the
+// driver's `@`, and counts cells from there.
+import extra/tui { Frame, Style }
+import ./gauges { map_columns }
+import ./grid { Cell }
+import ./river { Terrain }
+
+// What the screen shows for one cell.
+pub data Tile { text: Text, style: Style }
+
+// The cells that are wholly in view, given that the driver is at `driver`.
+pub fn tiles_on(frame: Frame, driver: Cell) -> Map<Cell, Tile> {
+  width = if frame.columns >= 115 { 3 } else { 2 }
+  rows = frame.runs()[1..frame.rows - 2].map(runs => {
+    cut_into_tiles(runs, width, (frame.columns - map_columns) / width)
+  })
+
+  row = rows.find_where(tiles => tiles.any(tile => tile.is_driver())) else panic("no @ in view")
+  column = rows[row].find_where(tile => tile.is_driver()) else panic("that row has the driver")
+
+  var found = Map<Cell, Tile>()
+  for y, tiles in rows {
+    for x, tile in tiles {
+      found[Cell { x: driver.x + x - column, y: driver.y + y - row }] = tile
+    }
+  }
+
+  found
+}
+
+fn cut_into_tiles(runs: [tui.Run], width: Int, count: Int) -> List<Tile> {
+  var tiles = List<Tile>(), column = 0
+  for run in runs {
+    for char in run.text.chars {
+      if column % width == 0 { tiles.push(Tile { text: "", style: run.style }) }
+      tiles[column / width].text.push_char(char)
+      column += 1
+    }
+  }
+
+  tiles.truncate(count)
+  tiles
+}
+
+pub fn Tile.is_driver(self) -> Bool { @text.contains("@") }
+
+// This goes by shape alone, since the game can be played without color.
+pub fn Tile.is_wood(self) -> Bool {
+  not @text.is_blank() and @text.char_list().all(char => {
+    char is '(' | '═' | ')' | '╭' | '─' | '╮' | '│' | '╰' | '╯' | '≈' | '┊' | '▼' | '0'..='9' | ' '
+  })
+}
+
+pub fn Tile.terrain(self) -> Terrain {
+  if @text.contains("▗") { return :stone }
+  if @text.contains("╪") { return :planks }
+  if @text.contains("░") { return :sand }
+  if @text.contains("▟") or @text.contains("█") { return :rock }
+  if @style.background is :numbered(24 | 25) { :water } else { :bank }
+}

@@ -1,4 +1,4 @@
-import ./pictures { drive_in, two_rocks, with_run_out }
+import ./pictures { drive_in, letters, two_rocks, with_run_out }
 
 fn game_in(picture: Str, x: Int, y: Int) -> Game { Game.new(drive_in(picture), Cell { x, y }) }
 
@@ -187,4 +187,13 @@ test "a stranded log that's pried and then shoved off just floats away" {
   game.shove(:right)
   game.run(250)
   expect game.drive.is_finished() and game.driver.dunkings == 0
+}
+
+test "a flood takes the logs around the driver, but not the one underfoot" {
+  picture = "#============#\n#..BBBB.CCC..#\n#.....AAAA...#\n#......*..o..#"
+  (x, left) = each((3, "AB"), (6, "AB"), (8, "AC"), (10, "AC"))
+  var game = game_in(with_run_out(picture), x, 1)
+  game.run(700)
+  expect letters(game.drive.afloat) == left and game.place() == (x, 1)
+  expect game.drive.lost > 0 and game.drive.delivered == 0
 }

@@ -21,12 +21,16 @@ pub data Spot { cell: Cell, footing: Footing }
 
 pub type Hop = landed | balked | dunked
 
+// A picture that has left the screen. `from` is where a hop that goes by it starts: the cell where
+// it showed the driver, or after a hop, where it showed the place that the hop landed on.
+pub data Glimpse { logs: List<Timber>, from: Cell? }
+
 pub type Driver {
   pub readonly spot: Spot,
   pub readonly balance: Int = full_balance,
   pub readonly dunkings: Int = 0,
-  // Where the logs were on each of the last few ticks, newest first.
-  glimpses: List<List<Timber>> = [],
+  // One for each of the last few ticks, newest first.
+  glimpses: List<Glimpse> = [],
 }
 
 pub fn Driver.new(river: River, logs: [Timber], cell: Cell) -> Driver {
@@ -85,8 +89,8 @@ pub fn Driver.aim(self, river: River, logs: [Timber], direction: Direction) -> S
 // Where a hop would have landed a moment ago.
 fn Driver.late_aim(self, river: River, direction: Direction) -> Spot? {
   for seen in @glimpses {
-    from = @spot.among(seen) else continue
-    if landing(river, seen, from.cell, direction) is some(spot) { return spot }
+    from = seen.from else continue
+    if landing(river, seen.logs, from, direction) is some(spot) { return spot }
   }
 
   none
@@ -102,7 +106,7 @@ spec fn has_wood_ahead(logs: [Timber], from: Cell, direction: Direction) -> Bool
 
 spec fn Driver.saw_wood_ahead(self, direction: Direction) -> Bool {
   any seen in @glimpses {
-    @spot.among(seen) is some(from) and has_wood_ahead(seen, from.cell, direction)
+    seen.from is some(from) and has_wood_ahead(seen.logs, from, direction)
   }
 }
 
@@ -125,6 +129,7 @@ pub fn Driver.hop(edit self, river: River, logs: [Timber], direction: Direction)
   if (@aim(river, logs, direction) else @late_aim(river, direction)) is some(aimed) {
     @spot = aimed.among(logs) else return :balked
     @balance = full_balance
+    for edit seen in @glimpses { seen.from = aimed.among(seen.logs)?.cell }
     return :landed
   }
 
@@ -142,7 +147,7 @@ fn Driver.fall_in(edit self, cell: Cell) {
 
 // Call this before the logs move.
 pub fn Driver.glimpse(edit self, logs: [Timber]) {
-  @glimpses.insert(0, copy logs)
+  @glimpses.insert(0, Glimpse { logs: copy logs, from: @spot.cell })
   @glimpses.truncate(grace_ticks)
 }
 

@@ -69,6 +69,25 @@ test "a hop catches a log that has just drifted out of reach" {
     and game.drive.afloat[1].covers(game.driver.spot.cell)
 }
 
+test "two quick hops can go by the same picture, and an old one doesn't count" {
+  picture = "#============#\n#....AAAA....#\n#.....*......#\n#............#\n#......BBBB..#"
+  var quick = game_in(with_run_out(picture), 7, 1)
+  while quick.drive.afloat[1].y == 4 { quick.tick() }
+  quick.run(4)
+  var slow = copy quick, astray = copy quick
+
+  quick.hop(:right)
+  quick.hop(:down)
+  expect quick.driver.spot.footing == :log(1, 1)
+
+  for direction in [Direction.left, :left, :down] { astray.hop(direction) }
+  expect astray.notice() == :missed
+
+  slow.tick()
+  slow.hop(:down)
+  expect slow.notice() == :missed
+}
+
 test "a game starts on a log" (seed: u32) {
   expect Game.generate(seed).driver.spot.footing is :log(_, _)
 }
@@ -196,4 +215,17 @@ test "a flood takes the logs around the driver, but not the one underfoot" {
   game.run(700)
   expect letters(game.drive.afloat) == left and game.place() == (x, 1)
   expect game.drive.lost > 0 and game.drive.delivered == 0
+}
+
+test "a hop at the log that has just swept the driver off a rock isn't a dunking" {
+  picture = "#============#" + "\n#............#".repeat(3) + "\n#.....AAAA...#\n#......*..o..#"
+  var game = game_in(with_run_out(picture), 7, 4)
+  game.pry()
+  game.hop(:down)
+  while game.driver.spot.footing is :ground { game.tick() }
+
+  // The last picture of the driver on the rock is from 1 to 5 ticks old.
+  game.run(each(0..5))
+  game.hop(:up)
+  expect game.driver.dunkings == 0 and game.driver.spot.footing is :log(0, _)
 }

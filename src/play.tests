@@ -1,5 +1,6 @@
 // Whole drives, played by a bot that has only the player's moves.
 import random
+import ./drive { Drive }
 import ./driver { Driver, full_balance }
 import ./game { Game }
 import ./grid { Cell, Direction, Side }
@@ -45,13 +46,62 @@ fn next_job(game: Game) -> Timber? {
   logs[biggest.key_logs(logs)[0]]
 }
 
-// It's reached from either bank, with no help from timber that happens to be drifting by.
-fn expect_within_reach(game: Game, key: Timber) {
+// Every key log of every pile is reached from either bank, with no help from timber that happens to
+// be drifting by.
+fn expect_keys_within_reach(game: Game) {
   river = game.drive.river
   logs = held_logs(game)
-  for side in Side.all {
-    start = Driver.new(river, logs, Cell { x: river.rows[key.y].shore(side), y: key.y })
-    expect route(river, logs, start, key) is not none
+  for at in pile.piles(river, logs).flat_map(found => found.key_logs(logs)) {
+    key = logs[at]
+    for side in Side.all {
+      start = Driver.new(river, logs, Cell { x: river.rows[key.y].shore(side), y: key.y })
+      expect route(river, logs, start, key) is not none
+    }
+  }
+}
+
+fn Drive.log(self, id: Int) -> read Timber? { @afloat.first_where(log => log.id == id) }
+
+fn is_in_same_place(a: Timber, b: Timber) -> Bool { (a.x, a.y, a.lie) == (b.x, b.y, b.lie) }
+
+// Follows a copy of the drive from just after `key` is pried. The logs that it alone held all get
+// past where it was, or fetch up on another pile. The other held logs stay put, unless a flood
+// takes them.
+fn expect_it_goes(take drive: Drive, key: Timber) {
+  for _ in 0..14 { _ = drive.tick() }
+  before = copy drive
+  at_key = before.afloat.find_where(log => log.id == key.id) else panic("a pried log waits")
+  was_held = pile.held(before.river, before.afloat)
+  is_freed = pile.held_only_by(before.river, before.afloat, at_key)
+  expect is_freed[at_key]
+
+  var going = Set<Int>(), staying = List<Timber>()
+  for at, log in before.afloat {
+    if is_freed[at] { going.add(log.id) } else if was_held[at] { staying.push(log) }
+  }
+
+  // A long jam unravels from the front, so its tail can take over half a minute.
+  for _ in 0..600 {
+    if going.is_empty() { break }
+    _ = drive.tick()
+    for at, is_held in pile.held(drive.river, drive.afloat) {
+      log = drive.afloat[at]
+      if is_held or log.y > key.bottom() + 1 { _ = going.swap_remove(log.id) }
+    }
+  }
+
+  expect going.is_empty()
+  if drive.log(key.id) is some(now) and now.y <= key.y {
+    // It may slide off the bank and onto a pile beside it, but it mustn't just wedge again.
+    expect not is_in_same_place(now, key) and not now.is_aground(drive.river)
+  }
+
+  for log in staying {
+    if drive.log(log.id) is some(now) {
+      expect is_in_same_place(now, log)
+    } else {
+      expect drive.lost > before.lost
+    }
   }
 }
 
@@ -74,7 +124,7 @@ fn play(edit game: Game, delay: Int) -> Int {
     wait(edit game, delay)
     expect_sound(game)
     key = next_job(game) else continue
-    expect_within_reach(game, key)
+    expect_keys_within_reach(game)
 
     // It may still be swimming, or out on a log with nothing near.
     if not game.driver.can_act() { continue }
@@ -83,6 +133,7 @@ fn play(edit game: Game, delay: Int) -> Int {
     if game.is_over() { break }
     game.pry()
     expect game.notice() == :gave
+    expect_it_goes(game.drive, key)
 
     wait(edit game, 16)
     freed += 1
@@ -96,6 +147,20 @@ test "a quick driver clears every jam, and brings the whole drive in" (seed: u16
   var game = Game.generate(seed)
   _ = play(edit game, 30)
   expect game.drive.is_finished()
+}
+
+test "a late driver clears jams that have grown old, and brings in what's left" (seed: u16) {
+  set_time_limit(120s)
+  var game = Game.generate(seed), rng = random.new(seed)
+  wait(edit game, rng.between(200, 1000))
+  _ = play(edit game, 30)
+  expect game.drive.is_finished()
+}
+
+test "a driver who's slow to every jam can still reach and free each key log" (seed: u16) {
+  set_time_limit(120s)
+  var game = Game.generate(seed), rng = random.new(seed)
+  expect play(edit game, rng.between(100, 600)) > 0
 }
 
 test "there's plenty to do, and dawdling costs timber" {

@@ -173,6 +173,39 @@ test "there's plenty to do, and dawdling costs timber" {
   }
 }
 
+// All the ground that hops lead to from the end of the dam, when there's no timber on the river.
+fn ground_within_reach(river: River) -> Set<Cell> {
+  start = Cell { x: 0, y: 0 }
+  var reached = Set.of([start]), waiting: List<Cell> = [start]
+  while waiting.pop() is some(from) {
+    walker = Driver.new(river, [], from)
+    for direction in Direction.all {
+      aimed = walker.aim(river, [], direction) else continue
+      if not reached.has(aimed.cell) { waiting.push(aimed.cell) }
+      reached.add(aimed.cell)
+    }
+  }
+
+  reached
+}
+
+// A key log is always aground, so this covers the jams that no bot happens to meet.
+test "wherever a log could run aground, it's a step from ground that can be reached" (seed: u32) {
+  river = Drive.generate(seed).river
+  reached = ground_within_reach(river)
+  for y in 1..river.boom_row() {
+    for x in river.rows[y].left..=river.rows[y].right {
+      foot = Cell { x, y }
+      log = Timber { id: 0, x, y: y - 2, lie: :along, length: 3 }
+      if not log.is_aground(river) { continue }
+      expect Direction.all.any(direction => {
+        from = foot.toward(direction, -1)
+        reached.has(from) and Driver.new(river, [], from).aim(river, [log], direction)?.cell == foot
+      })
+    }
+  }
+}
+
 // Presses keys at random, though it mostly looks before it hops.
 fn mash(edit game: Game, seed: Int, presses: Int) {
   var rng = random.new(seed), landed_at = -full_balance - 1

@@ -58,18 +58,22 @@ fn pressing_on(logs: [Timber], bases: [Bool]) -> List<Bool> {
 
   var marked = copy bases, is_growing = true
   while is_growing {
+    decreases marked.count(is_marked => not is_marked) + one_if(is_growing)
     invariant is_justified(logs, bases, marked)
 
     // A pass that marks nothing shows that there's nothing left to mark.
     invariant is_growing or has_spread(logs, marked, logs.size)
 
     is_growing = false
+    spec unmarked = marked.count(is_marked => not is_marked)
     for below in 0..logs.size {
       invariant is_growing or has_spread(logs, marked, below)
+      invariant marked.count(is_marked => not is_marked) + one_if(is_growing) <= unmarked
 
       if not marked[below] { continue }
       for above in 0..logs.size {
         invariant is_growing or has_spread(logs, marked, below)
+        invariant marked.count(is_marked => not is_marked) + one_if(is_growing) <= unmarked
 
         if not marked[above] and logs[above].rests_on(logs[below]) {
           marked[above] = true
@@ -135,6 +139,8 @@ pub spec fn is_held_elsewhere(river: River, logs: [Timber], at: Int, key: Int) -
 // How many other logs press on this one.
 pub fn strain(logs: [Timber], at: Size) -> Int {
   require at < logs.size
+  claim result + 1 == range_list(0, logs.size)
+    .count(other => 0 <= other < logs.size and presses_on(logs, other, at))
 
   load(logs, at).count(is_on => is_on) - 1
 }
@@ -192,43 +198,163 @@ pub data Pile { members: List<Size> }
 
 pub fn Pile.is_jam(self) -> Bool { @members.size > 1 }
 
-// The log under the most strain. A log bears more than any that rests on it, so this one is always
-// wedged. There are several only if they tie.
+// The log under the most strain. There are several only if they tie.
 pub fn Pile.key_logs(self, logs: [Timber]) -> List<Size> {
+  proved require @members.size > 0, every member in @members { member < logs.size }
+  claim never panics
+  claim terminates
+  claim result.size > 0
+  claim every at: Size {
+    result.has(at)
+      == (@members.has(at) and every other in @members { strain(logs, other) <= strain(logs, at) })
+  }
+
   most = @members.map(at => strain(logs, at)).max() else panic("a pile has a log")
   @members.filter(at => strain(logs, at) == most)
 }
 
-pub fn piles(river: River, logs: [Timber]) -> List<Pile> {
-  var is_left = held(river, logs), found = List<Pile>()
-  for first in 0..logs.size {
-    if not is_left[first] { continue }
-    is_left[first] = false
+spec fn touch(logs: [Timber], a: Int, b: Int) -> Bool {
+  0 <= a < logs.size
+    and 0 <= b < logs.size
+    and (logs[a].rests_on(logs[b]) or logs[b].rests_on(logs[a]))
+}
 
-    var members: List<Size> = [first], next = 0
-    while next < members.size {
-      member = logs[members[next]]
-      next += 1
-      for at, log in logs {
-        if is_left[at] and (log.rests_on(member) or member.rests_on(log)) {
-          is_left[at] = false
-          members.push(at)
-        }
+// The members are all of one piece, since each after the first touches an earlier one.
+spec fn are_joined(logs: [Timber], members: [Size]) -> Bool {
+  members.size > 0 and every later in 1..members.size {
+    any earlier in 0..later { touch(logs, members[earlier], members[later]) }
+  }
+}
+
+// Takes the log `first` out of those that are left, along with all that are joined to it.
+fn gather(logs: [Timber], edit is_left: [Bool], first: Size) -> Pile {
+  require is_left.size == logs.size, first < logs.size, is_left[first]
+  claim result.members.has(first) and are_joined(logs, result.members)
+  claim every member in result.members { member < logs.size and (old is_left)[member] }
+  claim every at in 0..logs.size {
+    result.members.count_of(at) + one_if(is_left[at]) == one_if((old is_left)[at])
+  }
+
+  claim every member in result.members {
+    every at in 0..logs.size { not (is_left[at] and touch(logs, member, at)) }
+  }
+
+  is_left[first] = false
+  var members: List<Size> = [first], next = 0
+  while next < members.size {
+    decreases is_left.count(is_so => is_so) + members.size - next
+    invariant 0 <= next <= members.size
+    invariant members.has(first) and are_joined(logs, members)
+    invariant every member in members { member < logs.size and (old is_left)[member] }
+    invariant every at in 0..logs.size {
+      members.count_of(at) + one_if(is_left[at]) == one_if((old is_left)[at])
+    }
+
+    invariant every done in 0..next {
+      every at in 0..logs.size { not (is_left[at] and touch(logs, members[done], at)) }
+    }
+
+    member = logs[members[next]]
+    spec total = is_left.count(is_so => is_so) + members.size
+    for at, log in logs {
+      invariant is_left.count(is_so => is_so) + members.size == total
+      invariant next < members.size and member == logs[members[next]]
+      invariant members.has(first) and are_joined(logs, members)
+      invariant every other in 0..at { not (is_left[other] and touch(logs, members[next], other)) }
+
+      if is_left[at] and (log.rests_on(member) or member.rests_on(log)) {
+        is_left[at] = false
+        members.push(at)
       }
     }
 
-    found.push(Pile { members })
+    next += 1
+  }
+
+  Pile { members }
+}
+
+spec fn one_if(is_so: Bool) -> Int {
+  if is_so { 1 } else { 0 }
+}
+
+// Whether these held logs are of one piece, and no other held log touches them.
+pub spec fn is_a_pile(logs: [Timber], is_held: [Bool], members: [Size]) -> Bool {
+  is_held.size == logs.size and are_joined(logs, members) and every member in members {
+    member < logs.size and is_held[member] and every at in 0..logs.size {
+      if is_held[at] and touch(logs, member, at) { members.has(at) }
+    }
+  }
+}
+
+pub fn piles(river: River, logs: [Timber]) -> List<Pile> {
+  claim never panics
+  claim terminates
+  claim every pile in result { is_a_pile(logs, held(river, logs), pile.members) }
+
+  // Each held log is in one pile, once.
+  claim every at in 0..logs.size {
+    result.sum(pile => pile.members.count_of(at)) == one_if(held(river, logs)[at])
+  }
+
+  var is_left = held(river, logs), found = List<Pile>()
+  spec is_held = is_left
+  for first in 0..logs.size {
+    invariant is_left.size == logs.size
+    invariant every at in 0..first { not is_left[at] }
+    invariant every at in 0..logs.size { is_held[at] or not is_left[at] }
+    invariant every pile in found { is_a_pile(logs, is_held, pile.members) }
+    invariant every at in 0..logs.size {
+      found.sum(pile => pile.members.count_of(at)) + one_if(is_left[at]) == one_if(is_held[at])
+    }
+
+    invariant every a in 0..logs.size {
+      every b in 0..logs.size {
+        if is_left[a] and is_held[b] and touch(logs, a, b) { is_left[b] }
+      }
+    }
+
+    if is_left[first] { found.push(gather(logs, edit is_left, first)) }
   }
 
   found
+}
+
+// A log bears more than any that rests on it, so a key log rests on none that's held.
+pub proof fn a_key_log_is_wedged(river: River, logs: [Timber], pile: Pile, key: Size) {
+  require piles(river, logs).has(pile), pile.key_logs(logs).has(key)
+  claim key < logs.size and is_wedged(river, logs, key)
+
+  prove every below in 0..logs.size {
+    not (logs[key].rests_on(logs[below]) and held(river, logs)[below])
+  } by {
+    if logs[key].rests_on(logs[below]) { strain_grows_downstream(logs, key, below) }
+  }
 }
 
 // What a driver feels by testing a log. `strain` is how many logs press on it.
 pub type Reading = loose | pinned(strain: Int) | wedged(strain: Int) | key(strain: Int)
 
 pub fn read_strain(river: River, logs: [Timber], at: Size) -> Reading {
+  require at < logs.size
+
+  // Testing a log tells the truth about it.
+  claim match result {
+    :loose => not held(river, logs)[at]
+    :pinned(felt) =>
+      felt == strain(logs, at) and held(river, logs)[at] and not is_wedged(river, logs, at)
+    :wedged(felt) | :key(felt) => felt == strain(logs, at) and is_wedged(river, logs, at)
+  }
+
+  claim (result is :key(_))
+    == any pile in piles(river, logs) { pile.members.size > 1 and pile.key_logs(logs).has(at) }
+
   found = piles(river, logs)
   pile = found.first_where(pile => pile.members.has(at)) else return :loose
-  if pile.is_jam() and pile.key_logs(logs).has(at) { return :key(strain(logs, at)) }
+  if pile.is_jam() and pile.key_logs(logs).has(at) {
+    proof a_key_log_is_wedged(river, logs, pile, at)
+    return :key(strain(logs, at))
+  }
+
   if is_wedged(river, logs, at) { :wedged(strain(logs, at)) } else { :pinned(strain(logs, at)) }
 }

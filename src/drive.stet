@@ -131,6 +131,10 @@ pub fn Drive.shove(edit self, at: Size, side: Side) -> Shove {
 pub fn Drive.pry(edit self, at: Size) -> Pry {
   require at < @afloat.size
   claim (result is :gave) == pile.is_wedged(@river, old @afloat, at)
+  claim if result is :gave { @afloat[at].motion is :loosening(_) } else { @afloat == old @afloat }
+
+  // The log that a test calls the key never refuses.
+  claim if pile.read_strain(@river, old @afloat, at) is :key(_) { result is :gave }
 
   if not pile.held(@river, @afloat)[at] { return :already_free }
   if not pile.is_wedged(@river, @afloat, at) { return :pinned }
@@ -150,6 +154,9 @@ fn Drive.let_go(edit self, key: Size) -> Int {
     if is_released { @afloat[at].is_running() } else { at == key or @afloat[at] == log }
   }
 
+  claim if pile.is_wedged(@river, old @afloat, key) { @afloat[key].is_running() }
+
+  proof pile.nothing_else_holds_a_wedged_log(@river, @afloat, key)
   is_going = pile.held_only_by(@river, @afloat, key)
   released = is_going.count(goes => goes)
   if released > 0 {

@@ -193,6 +193,12 @@ pub fn is_wedged(river: River, logs: [Timber], at: Size) -> Bool {
   logs[at].is_aground(river)
 }
 
+// So a wedged log goes when it's lifted off the ground.
+pub proof fn nothing_else_holds_a_wedged_log(river: River, logs: [Timber], at: Size) {
+  require at < logs.size
+  claim if is_wedged(river, logs, at) { not is_held_elsewhere(river, logs, at, at) }
+}
+
 // Held logs that are joined by resting on one another. A single stranded log is a pile of one.
 pub data Pile { members: List<Size> }
 

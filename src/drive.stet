@@ -41,6 +41,8 @@ pub type Drive {
   ticks_in_flood: Int = 0,
   next_id: Int,
   rng: Rng,
+  // The logs that have been delivered, each where it was when it was counted.
+  pub readonly milled: ProofOnly<List<Timber>> = proof_only([]),
 }
   // No timber vanishes or counts twice.
   claim @delivered
@@ -48,8 +50,17 @@ pub type Drive {
       + @afloat.sum(log => board_feet(log.length))
       + @stacked.sum(length => board_feet(length))
     == @cut
+  // The score is the timber that reached the mill's boom, and none of that is still on the river.
+  claim @delivered == @milled.sum(log => board_feet(log.length))
+  claim every log in @milled {
+    log.bottom() >= @river.boom_row() and log.id < @next_id and not has_id(@afloat, log.id)
+  }
   // Logs are solid, and an id names only one.
   claim are_apart(@afloat), every log in @afloat { log.id < @next_id }
+
+pub spec fn has_id(logs: [Timber], id: Int) -> Bool {
+  any log in logs { log.id == id }
+}
 
 spec fn are_apart(logs: [Timber]) -> Bool {
   every a in 0..logs.size {
@@ -89,26 +100,14 @@ pub fn Drive.is_finished(self) -> Bool { @afloat.is_empty() and @stacked.is_empt
 // Returns how many logs let go. `spared` is where the driver is, and a flood never takes the log
 // that's there.
 pub fn Drive.tick(edit self, spared: Cell? = none) -> Int {
-  var released = 0
-  for at in 0..@afloat.size {
-    :loosening(ticks) = @afloat[at].motion else continue
-    if ticks > 1 { @afloat[at].motion = :loosening(ticks - 1) } else { released += @let_go(at) }
-  }
+  // A log that drifts to the boom is counted at once, and only a flood loses timber.
+  claim every log in @afloat { log.bottom() < @river.boom_row() or log.id == old @next_id }
+  claim @lost == old @lost or @water == flood.crest
 
+  released = @loosen()
   if @rise() { @wash_away(spared) }
-
-  is_held = pile.held(@river, @afloat)
-  for at in 0..@afloat.size {
-    // A run also ends when it fetches up against another pile.
-    has_stopped = is_held[at] and @afloat[at].is_running()
-    if has_stopped or current.has_run_out(@river, @afloat[at]) { @afloat[at].motion = :floating }
-    if not is_held[at] { @drift(at, is_held) }
-  }
-
-  for at in reverse 0..@afloat.size {
-    if @afloat[at].bottom() >= @river.boom_row() { @deliver(at) }
-  }
-
+  @flow()
+  @deliver()
   if @rng.chance(launch_chance) { @launch() }
   released
 }
@@ -140,6 +139,17 @@ pub fn Drive.pry(edit self, at: Size) -> Pry {
   if not pile.is_wedged(@river, @afloat, at) { return :pinned }
   if @afloat[at].motion is :floating { @afloat[at].motion = :loosening(loosening_ticks) }
   :gave
+}
+
+// Counts down the logs that have been pried. Returns how many logs let go.
+fn Drive.loosen(edit self) -> Int {
+  var released = 0
+  for at in 0..@afloat.size {
+    :loosening(ticks) = @afloat[at].motion else continue
+    if ticks > 1 { @afloat[at].motion = :loosening(ticks - 1) } else { released += @let_go(at) }
+  }
+
+  released
 }
 
 // Lifts a log off the ground, along with all that it alone was holding. Returns how many go.
@@ -194,6 +204,24 @@ fn Drive.wash_away(edit self, spared: Cell?) {
   @lost += board_feet(@afloat.remove(taken).length)
 }
 
+fn Drive.flow(edit self) {
+  // The current never moves a log that's held.
+  claim @afloat.size == (old @afloat).size
+  claim every at, log in old @afloat {
+    if pile.held(@river, old @afloat)[at] {
+      (@afloat[at].x, @afloat[at].y, @afloat[at].lie) == (log.x, log.y, log.lie)
+    }
+  }
+
+  is_held = pile.held(@river, @afloat)
+  for at in 0..@afloat.size {
+    // A run also ends when it fetches up against another pile.
+    has_stopped = is_held[at] and @afloat[at].is_running()
+    if has_stopped or current.has_run_out(@river, @afloat[at]) { @afloat[at].motion = :floating }
+    if not is_held[at] { @drift(at, is_held) }
+  }
+}
+
 fn Drive.drift(edit self, at: Size, is_held: [Bool]) {
   @afloat[at].progress += current.speed(@river, @afloat[at])
   if @afloat[at].progress < 100 { return }
@@ -202,7 +230,20 @@ fn Drive.drift(edit self, at: Size, is_held: [Bool]) {
   @afloat[at] = current.next_place(@river, @afloat, is_held, @afloat[at], edit @rng)
 }
 
-fn Drive.deliver(edit self, at: Size) { @delivered += board_feet(@afloat.remove(at).length) }
+fn Drive.deliver(edit self) {
+  claim every log in @afloat { log.bottom() < @river.boom_row() }
+  claim @lost == old @lost
+
+  for at in reverse 0..@afloat.size {
+    invariant at <= @afloat.size
+    invariant every done in at..@afloat.size { @afloat[done].bottom() < @river.boom_row() }
+
+    if @afloat[at].bottom() < @river.boom_row() { continue }
+    log = @afloat.remove(at)
+    @delivered += board_feet(log.length)
+    @milled = proof_only(@milled + [log])
+  }
+}
 
 // Rolls the next log in below the dam, unless another is in the way.
 fn Drive.launch(edit self) {

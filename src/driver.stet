@@ -183,10 +183,21 @@ pub fn Driver.at_pole(self, logs: [Timber], side: Side) -> Size? {
   none
 }
 
+pub spec fn Driver.is_on_a_running_log(self, logs: [Timber]) -> Bool {
+  @spot.footing is :log(id, _) and any log in logs { log.id == id and log.motion is :running(_) }
+}
+
 pub fn Driver.tick(edit self, river: River, logs: [Timber]) {
   // Nobody is thrown until the balance that the last hop gave has run out, a tick at a time.
   claim if (old self).can_act() and old @balance > 0 { @can_act() }
   claim @balance == old @balance - 1 or @balance == full_balance
+
+  // Only a running log costs balance, or throws anyone.
+  claim if (old self).is_on_a_running_log(logs) {
+    @balance == old @balance - 1 and @can_act() == (old @balance > 0)
+  } else {
+    @balance == full_balance and (@spot == old @spot or not (old self).can_act())
+  }
 
   is_rolling = @spot.footing is :log(id, _) and logs.any(log => log.id == id and log.is_running())
   @balance = if is_rolling { @balance - 1 } else { full_balance }

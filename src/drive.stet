@@ -70,6 +70,12 @@ spec fn are_apart(logs: [Timber]) -> Bool {
   }
 }
 
+// Whether these are the same logs in the same order, wherever they now lie.
+spec fn are_same_logs(before: [Timber], after: [Timber]) -> Bool {
+  before.size == after.size
+    and every at, log in before { after[at].id == log.id and after[at].length == log.length }
+}
+
 pub fn Drive.new(
   take river: River,
   take afloat: List<Timber>,
@@ -97,12 +103,35 @@ pub fn Drive.generate(seed: Int) -> Drive {
 
 pub fn Drive.is_finished(self) -> Bool { @afloat.is_empty() and @stacked.is_empty() }
 
+// Whether `log` could be one of this drive's, now or earlier. Its id will never name a log of
+// another length.
+pub spec fn Drive.has_launched(self, log: Timber) -> Bool {
+  log.id < @next_id and every other in @afloat { other.id != log.id or other.length == log.length }
+}
+
+// Whether every log afloat is either new, or one that `earlier` had.
+pub spec fn Drive.follows(self, earlier: Drive) -> Bool {
+  @next_id >= earlier.next_id and every log in @afloat {
+    log.id >= earlier.next_id
+      or any was in earlier.afloat { was.id == log.id and was.length == log.length }
+  }
+}
+
 // Returns how many logs let go. `spared` is where the driver is, and a flood never takes the log
 // that's there.
 pub fn Drive.tick(edit self, spared: Cell? = none) -> Int {
   // A log that drifts to the boom is counted at once, and only a flood loses timber.
   claim every log in @afloat { log.bottom() < @river.boom_row() or log.id == old @next_id }
   claim @lost == old @lost or @water == flood.crest
+
+  // The driver's log leaves the river only at the mill.
+  claim every log in old @afloat {
+    if spared is some(cell) and log.is_at(cell.x, cell.y) {
+      has_id(@afloat, log.id) or has_id(@milled, log.id)
+    }
+  }
+
+  claim @follows(old self)
 
   released = @loosen()
   if @rise() { @wash_away(spared) }
@@ -143,6 +172,9 @@ pub fn Drive.pry(edit self, at: Size) -> Pry {
 
 // Counts down the logs that have been pried. Returns how many logs let go.
 fn Drive.loosen(edit self) -> Int {
+  claim @afloat.size == (old @afloat).size
+  claim every at, log in old @afloat { @afloat[at] == Timber { ..log, motion: @afloat[at].motion } }
+
   var released = 0
   for at in 0..@afloat.size {
     :loosening(ticks) = @afloat[at].motion else continue
@@ -194,6 +226,12 @@ fn Drive.rise(edit self) -> Bool {
 // The flood takes the farthest upstream of the jammed logs that hold nothing, so that it never
 // frees another.
 fn Drive.wash_away(edit self, spared: Cell?) {
+  claim @follows(old self) and @delivered == old @delivered
+  claim every log in old @afloat {
+    is_spared = spared is some(cell) and log.is_at(cell.x, cell.y)
+    if is_spared or any other in old @afloat { other.rests_on(log) } { @afloat.has(log) }
+  }
+
   jammed = pile.piles(@river, @afloat).filter(found => found.is_jam()).flat_map(jam => jam.members)
   loose_ends = jammed.filter(at => {
     is_spared = spared is some(cell) and @afloat[at].covers(cell)
@@ -205,8 +243,9 @@ fn Drive.wash_away(edit self, spared: Cell?) {
 }
 
 fn Drive.flow(edit self) {
+  claim are_same_logs(old @afloat, @afloat)
+
   // The current never moves a log that's held.
-  claim @afloat.size == (old @afloat).size
   claim every at, log in old @afloat {
     if pile.held(@river, old @afloat)[at] {
       (@afloat[at].x, @afloat[at].y, @afloat[at].lie) == (log.x, log.y, log.lie)
@@ -232,10 +271,13 @@ fn Drive.drift(edit self, at: Size, is_held: [Bool]) {
 
 fn Drive.deliver(edit self) {
   claim every log in @afloat { log.bottom() < @river.boom_row() }
-  claim @lost == old @lost
+  claim every log in old @afloat { @afloat.has(log) or @milled.has(log) }
+  claim @follows(old self) and @lost == old @lost
 
   for at in reverse 0..@afloat.size {
     invariant at <= @afloat.size
+    invariant every log in old @afloat { @afloat.has(log) or @milled.has(log) }
+    invariant @follows(old self)
     invariant every done in at..@afloat.size { @afloat[done].bottom() < @river.boom_row() }
 
     if @afloat[at].bottom() < @river.boom_row() { continue }
@@ -247,6 +289,8 @@ fn Drive.deliver(edit self) {
 
 // Rolls the next log in below the dam, unless another is in the way.
 fn Drive.launch(edit self) {
+  claim @follows(old self) and (old @afloat).is_prefix_of(@afloat)
+
   length = @stacked.last() else return
   row = @river.rows[1]
   var log = Timber { id: @next_id, x: row.left, y: 1, lie: :across, length }

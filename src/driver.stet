@@ -30,7 +30,7 @@ pub type Driver {
   pub readonly balance: Int = full_balance,
   pub readonly dunkings: Int = 0,
   // One for each of the last few ticks, newest first.
-  glimpses: List<Glimpse> = [],
+  pub readonly glimpses: List<Glimpse> = [],
 }
 
 pub fn Driver.new(river: River, logs: [Timber], cell: Cell) -> Driver {
@@ -41,6 +41,20 @@ pub fn Driver.can_act(self) -> Bool { @spot.footing is :ground | :log(_, _) }
 
 fn Spot.on(log: Timber, cell: Cell) -> Spot {
   Spot { cell, footing: :log(log.id, cell.x - log.x + cell.y - log.y) }
+}
+
+// Whether a footing on a log is a place on one of `logs`, and `cell` is where that is.
+pub spec fn Spot.is_among(self, logs: [Timber]) -> Bool {
+  :log(id, offset) = @footing else return true
+  any log in logs {
+    log.id == id and log.is_at(@cell.x, @cell.y) and offset == @cell.x - log.x + @cell.y - log.y
+  }
+}
+
+// Whether a footing on a log is within its length, if `logs` has that log.
+pub spec fn Spot.fits(self, logs: [Timber]) -> Bool {
+  :log(id, offset) = @footing else return true
+  every log in logs { log.id != id or 0 <= offset < log.length }
 }
 
 // What there is to stand on at `cell`. Wood is on top of anything else.
@@ -154,6 +168,10 @@ pub fn Driver.glimpse(edit self, logs: [Timber]) {
 // Keeps the driver on a log that has moved. When it goes under the boom, the driver steps up.
 pub fn Driver.ride(edit self, river: River, logs: [Timber]) {
   claim @can_act() == (old self).can_act() and @balance == old @balance
+  claim if (old @spot).fits(logs) { @spot.is_among(logs) }
+  claim if old @spot.footing is :log(id, _) and any log in logs { log.id == id } {
+    @spot.footing == old @spot.footing
+  }
 
   on_the_boom = Spot { cell: Cell { x: @spot.cell.x, y: river.boom_row() }, footing: :ground }
   @spot = @spot.among(logs) else on_the_boom

@@ -1,5 +1,5 @@
 // One drive and its driver. There are no ports here, so the caller says when a tick has passed.
-import ./drive { Drive }
+import ./drive { Drive, has_id }
 import ./driver { Driver }
 import ./grid { Cell, Direction, Side }
 import ./pile
@@ -38,6 +38,12 @@ pub type Game {
   // The latest notice, and the tick when it was given.
   told: (Notice, Int)? = none,
 }
+  // A driver who's on a log is on one that's afloat, and is where its wood is.
+  claim @driver.spot.is_among(@drive.afloat)
+  // That holds after a late hop too, since the logs in its picture are this drive's.
+  claim every seen in @driver.glimpses {
+    every log in seen.logs { @drive.has_launched(log) }
+  }
 
 pub fn Game.new(take drive: Drive, start: Cell) -> Game {
   driver = Driver.new(drive.river, drive.afloat, start)
@@ -59,16 +65,27 @@ pub fn Game.seconds_left(self) -> Int { (season_ticks - @ticks).ceil_div(ticks_p
 pub fn Game.is_over(self) -> Bool { @drive.is_finished() or @ticks >= season_ticks }
 
 pub fn Game.tick(edit self) {
+  // A dry driver stays on the same log, flood or no flood, until it reaches the mill.
+  claim if old @driver.spot.footing is :log(id, _) and @driver.can_act() {
+    @driver.spot.footing == old @driver.spot.footing or has_id(@drive.milled, id)
+  }
+
+  // Time alone dunks nobody, except one who has run out of balance on a running log.
+  claim if (old @driver).can_act() and not @driver.can_act() {
+    old @driver.balance <= 0
+      and any log in @drive.afloat { log.is_running() and log.covers(@driver.spot.cell) }
+  }
+
   if @is_over() { return }
   @ticks += 1
   @driver.glimpse(@drive.afloat)
   released = @drive.tick(@driver.spot.cell)
+  @driver.ride(@drive.river, @drive.afloat)
   if released > 0 {
     @tell(if released > 1 { :hauled(released) } else { :freed_one })
   }
 
   @forget_freed_logs()
-  @driver.ride(@drive.river, @drive.afloat)
   was_dry = @driver.can_act()
   @driver.tick(@drive.river, @drive.afloat)
   if was_dry and not @driver.can_act() { @tell(:thrown) }

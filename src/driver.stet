@@ -72,8 +72,30 @@ fn Spot.among(self, logs: [Timber]) -> Spot? {
   Spot { cell: log.cell(offset), footing: @footing }
 }
 
+spec fn has_footing(
+  river: River,
+  logs: [Timber],
+  from: Cell,
+  direction: Direction,
+  distance: Int,
+) -> Bool {
+  x = from.x + direction.dx * distance
+  y = from.y + direction.dy * distance
+  is_firm = 0 <= x < map_width and 0 <= y < river.rows.size and river.rows[y].cells[x] is not :water
+  is_firm or any log in logs { log.is_at(x, y) }
+}
+
 // A hop comes down on the nearest wood or ground.
 fn landing(river: River, logs: [Timber], from: Cell, direction: Direction) -> Spot? {
+  claim every distance in 1..=3 {
+    is_nearest = has_footing(river, logs, from, direction, distance)
+      and every nearer in 1..distance { not has_footing(river, logs, from, direction, nearer) }
+    is_nearest
+      == (result is some(spot)
+        and spot.cell.x == from.x + direction.dx * distance
+        and spot.cell.y == from.y + direction.dy * distance)
+  }
+
   for distance in 1..=hop_reach {
     if spot_at(river, logs, from.toward(direction, distance)) is some(spot) { return spot }
   }
@@ -110,7 +132,7 @@ fn Driver.late_aim(self, river: River, direction: Direction) -> Spot? {
   none
 }
 
-spec fn has_wood_ahead(logs: [Timber], from: Cell, direction: Direction) -> Bool {
+pub spec fn has_wood_ahead(logs: [Timber], from: Cell, direction: Direction) -> Bool {
   any log in logs {
     any distance in 1..=3 {
       log.is_at(from.x + direction.dx * distance, from.y + direction.dy * distance)
@@ -118,7 +140,7 @@ spec fn has_wood_ahead(logs: [Timber], from: Cell, direction: Direction) -> Bool
   }
 }
 
-spec fn Driver.saw_wood_ahead(self, direction: Direction) -> Bool {
+pub spec fn Driver.saw_wood_ahead(self, direction: Direction) -> Bool {
   any seen in @glimpses {
     seen.from is some(from) and has_wood_ahead(seen.logs, from, direction)
   }
@@ -130,6 +152,7 @@ pub fn Driver.hop(edit self, river: River, logs: [Timber], direction: Direction)
   claim if (old self).can_act() and has_wood_ahead(logs, (old @spot).cell, direction) { @can_act() }
   claim if (old self).can_act() and (old self).saw_wood_ahead(direction) { @can_act() }
   claim (result is :dunked) == ((old self).can_act() and not @can_act())
+  claim (result is :dunked) == (@dunkings != old @dunkings)
 
   // From a log, such a hop isn't just refused.
   claim if old @spot.footing is :log(_, _) and has_wood_ahead(logs, (old @spot).cell, direction) {
@@ -137,6 +160,9 @@ pub fn Driver.hop(edit self, river: River, logs: [Timber], direction: Direction)
   }
 
   claim if result is :landed { @balance == full_balance }
+
+  // Nobody is dunked by a hop from firm ground.
+  claim if old @spot.footing is :ground { @can_act() }
 
   if not @can_act() { return :balked }
 

@@ -1,6 +1,6 @@
 // One drive and its driver. There are no ports here, so the caller says when a tick has passed.
 import ./drive { Drive, has_id }
-import ./driver { Driver }
+import ./driver { Driver, Glimpse, has_wood_ahead }
 import ./grid { Cell, Direction, Side }
 import ./pile
 
@@ -76,6 +76,16 @@ pub fn Game.tick(edit self) {
       and any log in @drive.afloat { log.is_running() and log.covers(@driver.spot.cell) }
   }
 
+  // The picture that was on the screen joins those of the last half second.
+  claim if (old self).is_over() {
+    identical(self, old self)
+  } else {
+    @driver.glimpses.first() == Glimpse { logs: old @drive.afloat, from: old @driver.spot.cell }
+      and every age in 1..ticks_per_second / 2 {
+        @driver.glimpses.get(age) == (old @driver.glimpses).get(age - 1)
+      }
+  }
+
   if @is_over() { return }
   @ticks += 1
   @driver.glimpse(@drive.afloat)
@@ -92,7 +102,32 @@ pub fn Game.tick(edit self) {
 }
 
 pub fn Game.hop(edit self, direction: Direction) {
+  claim if has_wood_ahead(@drive.afloat, old @driver.spot.cell, direction)
+      or (old @driver).saw_wood_ahead(direction) {
+    @driver.can_act() == (old @driver).can_act()
+  }
+
   if @driver.hop(@drive.river, @drive.afloat, direction) is :dunked { @tell(:missed) }
+}
+
+// This is only here for its claim: a player who sees wood, and hops at it up to half a second
+// later, isn't dunked by that hop.
+pub fn a_late_hop_is_dry(take game: Game, direction: Direction, delay: Size) -> Bool {
+  require delay <= ticks_per_second / 2
+  proved require has_wood_ahead(game.drive.afloat, game.driver.spot.cell, direction)
+  claim result
+
+  spec picture = Glimpse { logs: game.drive.afloat, from: game.driver.spot.cell }
+  for age in 0..delay {
+    invariant picture == Glimpse { logs: game.drive.afloat, from: game.driver.spot.cell }
+      or any at in 0..age { game.driver.glimpses.get(at) == picture }
+
+    game.tick()
+  }
+
+  was_dry = game.driver.can_act()
+  game.hop(direction)
+  game.driver.can_act() == was_dry
 }
 
 fn Game.tell(edit self, notice: Notice) { @told = (notice, @ticks) }

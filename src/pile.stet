@@ -65,15 +65,13 @@ fn pressing_on(logs: [Timber], bases: [Bool]) -> List<Bool> {
     invariant is_growing or has_spread(logs, marked, logs.size)
 
     is_growing = false
-    spec unmarked = marked.count(is_marked => not is_marked)
     for below in 0..logs.size {
+      // The same holds for the part of the pass that's done.
       invariant is_growing or has_spread(logs, marked, below)
-      invariant marked.count(is_marked => not is_marked) + one_if(is_growing) <= unmarked
 
       if not marked[below] { continue }
       for above in 0..logs.size {
         invariant is_growing or has_spread(logs, marked, below)
-        invariant marked.count(is_marked => not is_marked) + one_if(is_growing) <= unmarked
 
         if not marked[above] and logs[above].rests_on(logs[below]) {
           marked[above] = true
@@ -193,7 +191,7 @@ pub fn is_wedged(river: River, logs: [Timber], at: Size) -> Bool {
   logs[at].is_aground(river)
 }
 
-// So a wedged log goes when it's lifted off the ground.
+// This is why a wedged log goes when it's lifted off the ground.
 pub proof fn nothing_else_holds_a_wedged_log(river: River, logs: [Timber], at: Size) {
   require at < logs.size
   claim if is_wedged(river, logs, at) { not is_held_elsewhere(river, logs, at, at) }
@@ -249,13 +247,12 @@ fn gather(logs: [Timber], edit is_left: [Bool], first: Size) -> Pile {
   var members: List<Size> = [first], next = 0
   while next < members.size {
     decreases is_left.count(is_so => is_so) + members.size - next
-    invariant 0 <= next <= members.size
     invariant members.has(first) and are_joined(logs, members)
-    invariant every member in members { member < logs.size and (old is_left)[member] }
     invariant every at in 0..logs.size {
       members.count_of(at) + one_if(is_left[at]) == one_if((old is_left)[at])
     }
 
+    // Nothing that's left touches a member that has had its turn.
     invariant every done in 0..next {
       every at in 0..logs.size { not (is_left[at] and touch(logs, members[done], at)) }
     }
@@ -264,9 +261,6 @@ fn gather(logs: [Timber], edit is_left: [Bool], first: Size) -> Pile {
     spec total = is_left.count(is_so => is_so) + members.size
     for at, log in logs {
       invariant is_left.count(is_so => is_so) + members.size == total
-      invariant next < members.size and member == logs[members[next]]
-      invariant members.has(first) and are_joined(logs, members)
-      invariant every other in 0..at { not (is_left[other] and touch(logs, members[next], other)) }
 
       if is_left[at] and (log.rests_on(member) or member.rests_on(log)) {
         is_left[at] = false
@@ -306,14 +300,12 @@ pub fn piles(river: River, logs: [Timber]) -> List<Pile> {
   var is_left = held(river, logs), found = List<Pile>()
   spec is_held = is_left
   for first in 0..logs.size {
-    invariant is_left.size == logs.size
     invariant every at in 0..first { not is_left[at] }
-    invariant every at in 0..logs.size { is_held[at] or not is_left[at] }
-    invariant every pile in found { is_a_pile(logs, is_held, pile.members) }
     invariant every at in 0..logs.size {
       found.sum(pile => pile.members.count_of(at)) + one_if(is_left[at]) == one_if(is_held[at])
     }
 
+    // The piles so far are whole, so a log that's left touches none of them.
     invariant every a in 0..logs.size {
       every b in 0..logs.size {
         if is_left[a] and is_held[b] and touch(logs, a, b) { is_left[b] }

@@ -255,3 +255,42 @@ test "the gauges show the score, the rising water and the way to the jam" {
   for _ in 0..350 { game.tick() }
   expect render(edit session, edit game).text().contains("rows upstream ↑   FLOOD!")
 }
+
+test "Safe shows just the hops that land, and each way has an arrow key and a letter" {
+  drive = drive_in(two_rocks)
+  (direction, arrow, keys) = each(
+    (Direction.left, "←", ["h", "\x1b[D"]),
+    (Direction.up, "↑", ["k", "\x1b[A"]),
+    (Direction.down, "↓", ["j", "\x1b[B"]),
+    (Direction.right, "→", ["l", "\x1b[C"]),
+  )
+
+  var game = Game.new(drive, drive.afloat[each(0..7)].cell(each(0, 2))), hopped = copy game
+  hopped.hop(direction)
+  var session = ui.Session.new((80, 24))
+  status = render(edit session, edit game).text()
+  expect status.lines()[0].contains(arrow) == hopped.driver.can_act()
+
+  session.send_keys(keys[each(0, 1)])
+  _ = render(edit session, edit game)
+  expect game.driver.spot == hopped.driver.spot
+}
+
+test "a tested log doesn't bear on one that's only drifting by below it" {
+  picture = with_run_out("#============#\n#..AAAAA.....#\n#...*.BBB....#")
+  var game = Game.new(drive_in(picture), Cell { x: 5, y: 1 }), session = ui.Session.new((80, 24))
+  session.send_keys("t")
+  expect render(edit session, edit game).text().contains(" 0▼▼@/═══)")
+}
+
+test "the tally and the score tell timber that's delivered from what's lost or left" {
+  var game = Game.new(drive_in(two_rocks), Cell { x: 0, y: 0 }), session = ui.Session.new((80, 24))
+  while not game.is_over() { game.tick() }
+
+  // F and G reach the mill, the flood takes C, D and E, and A and B stay on their rocks.
+  text = render(edit session, edit game).text()
+  expect text.contains("Delivered               180 board feet")
+  expect text.contains("Lost to floods          430 board feet")
+  expect text.contains("Left on the river       250 board feet")
+  expect wording.score(1, game) == "River 1: you delivered 180 of 860 board feet."
+}

@@ -16,10 +16,11 @@
 - A jam is two or more held logs that rest on one another. A single stranded log doesn't raise the water.
 - If logs tie for the most strain, each is a key log.
 - Any wedged log can be pried, key or not. It lets go a second and a half later, and what it releases is worked out then.
-- Released logs run over rocks and sand, and over the bank if they're hemmed in. They settle once they're well past, or when they meet another pile.
+- Released logs run over rocks and sand, and over the bank if they're hemmed in. They settle once they're well past, or when they meet another pile. That can be right beside where they were, and then it's that pile's key that frees them.
 - A run sweeps a driver off a rock, a bar or a stepping stone and onto the timber. The bank, the dam and the boom are safe.
 - Every rock and bar has stepping stones to one bank. Logs float over the stones.
 - A hop from firm ground toward open water is refused. From a log, it's a dunking.
+- A hop with nowhere to land goes by what the screen showed in the last half second, from where it showed the driver, even if a run has swept the driver up since. After a hop, it goes from the place that the hop landed on.
 - A dunking only costs time: a swim to firm ground, and two seconds of shivering.
 - A driver who rides a log to the mill steps onto the boom.
 - A pole can't move a held log that others rest on. Shoving a pried log cancels the pry.

@@ -229,3 +229,12 @@ test "a hop at the log that has just swept the driver off a rock isn't a dunking
   game.hop(:up)
   expect game.driver.dunkings == 0 and game.driver.spot.footing is :log(0, _)
 }
+
+test "a hop at wood isn't a dunking when a shove has just carried the driver past it" {
+  picture = "#============#\n#..BBB.......#\n#...*........#\n#............#\n#....AAAA....#"
+  var game = game_in(with_run_out(picture), 5, 4)
+  game.shove(:right)
+  game.run(each(0..=5))
+  game.hop(:up)
+  expect game.driver.dunkings == 0 and game.place() == (5, 1)
+}

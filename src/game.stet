@@ -110,19 +110,29 @@ pub fn Game.hop(edit self, direction: Direction) {
   if @driver.hop(@drive.river, @drive.afloat, direction) is :dunked { @tell(:missed) }
 }
 
+// What can happen between seeing wood and hopping at it.
+pub type Meanwhile = tick | shove(Side) | pry | test_strain
+
 // This is only here for its claim: a player who sees wood, and hops at it up to half a second
-// later, isn't dunked by that hop.
-pub fn a_late_hop_is_dry(take game: Game, direction: Direction, delay: Size) -> Bool {
-  require delay <= ticks_per_second / 2
+// later, isn't dunked by that hop, whatever they've done with the pole in between.
+pub fn a_late_hop_is_dry(take game: Game, direction: Direction, events: [Meanwhile]) -> Bool {
+  require events.count(event => event is :tick) <= ticks_per_second / 2
   proved require has_wood_ahead(game.drive.afloat, game.driver.spot.cell, direction)
   claim result
 
   spec picture = Glimpse { logs: game.drive.afloat, from: game.driver.spot.cell }
-  for age in 0..delay {
+  for done, event in events {
     invariant picture == Glimpse { logs: game.drive.afloat, from: game.driver.spot.cell }
-      or any at in 0..age { game.driver.glimpses.get(at) == picture }
+      or any at in 0..events[..done].count(each => each is :tick) {
+        game.driver.glimpses.get(at) == picture
+      }
 
-    game.tick()
+    match event {
+      :tick => game.tick()
+      :shove(side) => game.shove(side)
+      :pry => game.pry()
+      :test_strain => game.test_strain()
+    }
   }
 
   was_dry = game.driver.can_act()

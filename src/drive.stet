@@ -161,6 +161,11 @@ pub fn Drive.pry(edit self, at: Size) -> Pry {
   claim (result is :gave) == pile.is_wedged(@river, old @afloat, at)
   claim if result is :gave { @afloat[at].motion is :loosening(_) } else { @afloat == old @afloat }
 
+  // Nothing moves yet, and no other log is touched.
+  claim @afloat.size == (old @afloat).size and every other, log in old @afloat {
+    @afloat[other] == if other == at { Timber { ..log, motion: @afloat[at].motion } } else { log }
+  }
+
   // The log that a test calls the key never refuses.
   claim if pile.read_strain(@river, old @afloat, at) is :key(_) { result is :gave }
 

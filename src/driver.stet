@@ -23,13 +23,13 @@ pub type Hop = landed | balked | dunked
 
 // A picture that has left the screen. `from` is where a hop that goes by it starts: the cell where
 // it showed the driver, or after a hop, where it showed the place that the hop landed on.
-pub data Glimpse { logs: List<Timber>, from: Cell? }
+pub data Glimpse { logs: List<Timber>, from: Cell?, tick: Int }
 
 pub type Driver {
   pub readonly spot: Spot,
   pub readonly balance: Int = full_balance,
   pub readonly dunkings: Int = 0,
-  // One for each of the last few ticks, newest first.
+  // The pictures of the last few ticks, newest first.
   pub readonly glimpses: List<Glimpse> = [],
 }
 
@@ -140,10 +140,12 @@ pub spec fn has_wood_ahead(logs: [Timber], from: Cell, direction: Direction) -> 
   }
 }
 
+pub spec fn Glimpse.has_wood_ahead(self, direction: Direction) -> Bool {
+  @from is some(from) and has_wood_ahead(@logs, from, direction)
+}
+
 pub spec fn Driver.saw_wood_ahead(self, direction: Direction) -> Bool {
-  any seen in @glimpses {
-    seen.from is some(from) and has_wood_ahead(seen.logs, from, direction)
-  }
+  any seen in @glimpses { seen.has_wood_ahead(direction) }
 }
 
 // Firm ground gives time to look before leaping, so only a hop from a log can end in the water.
@@ -185,10 +187,13 @@ fn Driver.fall_in(edit self, cell: Cell) {
   @dunkings += 1
 }
 
-// Call this before the logs move.
-pub fn Driver.glimpse(edit self, logs: [Timber]) {
-  @glimpses.insert(0, Glimpse { logs: copy logs, from: @spot.cell })
-  @glimpses.truncate(grace_ticks)
+// Call this before anything moves the logs.
+pub fn Driver.glimpse(edit self, logs: [Timber], now: Int) {
+  @glimpses.insert(0, Glimpse { logs: copy logs, from: @spot.cell, tick: now })
+}
+
+pub fn Driver.forget_old_glimpses(edit self, now: Int) {
+  @glimpses.retain(seen => now - seen.tick <= grace_ticks)
 }
 
 // Keeps the driver on a log that has moved. When it goes under the boom, the driver steps up.

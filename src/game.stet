@@ -64,6 +64,11 @@ pub fn Game.seconds_left(self) -> Int { (season_ticks - @ticks).ceil_div(ticks_p
 
 pub fn Game.is_over(self) -> Bool { @drive.is_finished() or @ticks >= season_ticks }
 
+// What's on the screen.
+spec fn Game.picture(self) -> Glimpse {
+  Glimpse { logs: @drive.afloat, from: @driver.spot.cell, tick: @ticks }
+}
+
 pub fn Game.tick(edit self) {
   // A dry driver stays on the same log, flood or no flood, until it reaches the mill.
   claim if old @driver.spot.footing is :log(id, _) and @driver.can_act() {
@@ -80,16 +85,19 @@ pub fn Game.tick(edit self) {
   claim if (old self).is_over() {
     identical(self, old self)
   } else {
-    @driver.glimpses.first() == Glimpse { logs: old @drive.afloat, from: old @driver.spot.cell }
-      and every age in 1..ticks_per_second / 2 {
-        @driver.glimpses.get(age) == (old @driver.glimpses).get(age - 1)
+    @ticks == old @ticks + 1
+      and @driver.glimpses.has((old self).picture())
+      and every seen in old @driver.glimpses {
+        if @ticks - seen.tick <= ticks_per_second / 2 { @driver.glimpses.has(seen) }
       }
   }
 
   if @is_over() { return }
+  @driver.glimpse(@drive.afloat, @ticks)
   @ticks += 1
-  @driver.glimpse(@drive.afloat)
+  @driver.forget_old_glimpses(@ticks)
   released = @drive.tick(@driver.spot.cell)
+  prove @driver.spot.fits(@drive.afloat)
   @driver.ride(@drive.river, @drive.afloat)
   if released > 0 {
     @tell(if released > 1 { :hauled(released) } else { :freed_one })
@@ -120,12 +128,13 @@ pub fn a_late_hop_is_dry(take game: Game, direction: Direction, events: [Meanwhi
   proved require has_wood_ahead(game.drive.afloat, game.driver.spot.cell, direction)
   claim result
 
-  spec picture = Glimpse { logs: game.drive.afloat, from: game.driver.spot.cell }
+  spec start = game.ticks
   for done, event in events {
-    invariant picture == Glimpse { logs: game.drive.afloat, from: game.driver.spot.cell }
-      or any at in 0..events[..done].count(each => each is :tick) {
-        game.driver.glimpses.get(at) == picture
-      }
+    invariant game.ticks <= start + events[..done].count(each => each is :tick)
+
+    // The wood is still on the screen, or in a picture from the tick when it was seen.
+    invariant (game.ticks == start and game.picture().has_wood_ahead(direction))
+      or any seen in game.driver.glimpses { seen.tick == start and seen.has_wood_ahead(direction) }
 
     match event {
       :tick => game.tick()
@@ -161,6 +170,7 @@ pub fn Game.pry(edit self) {
 pub fn Game.shove(edit self, side: Side) {
   if not @driver.can_act() { return }
   at = @driver.at_pole(@drive.afloat, side) else return @tell(:no_log_at_pole)
+  @driver.glimpse(@drive.afloat, @ticks)
   match @drive.shove(at, side) {
     :moved => @driver.ride(@drive.river, @drive.afloat)
     :blocked => @tell(:no_room)

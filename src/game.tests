@@ -238,3 +238,24 @@ test "a hop at wood isn't a dunking when a shove has just carried the driver pas
   game.hop(:up)
   expect game.driver.dunkings == 0 and game.place() == (5, 1)
 }
+
+test "two quick hops by one picture are dry, even if the first meets a log that has drifted in" {
+  picture = """
+    #============#
+    #....C.......#
+    #....C.......#
+    #....C.......#
+    #.AAA..B.....#
+    #..*...B.....#
+    #......B.....#
+    #......*.....#
+    """
+
+  // The player means to hop across to B, and then step down it.
+  var game = game_in(with_run_out(picture), 4, 4)
+  while game.drive.afloat[2].y == 1 { game.tick() }
+  game.hop(:right)
+  expect game.driver.spot.footing == :log(2, 2)
+  game.hop(:down)
+  expect game.driver.dunkings == 0 and game.place() == (7, 5)
+}

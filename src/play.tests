@@ -244,3 +244,32 @@ test "whatever keys are pressed, a dry driver has something to stand on" (seed: 
   mash(edit on_a_river, seed, 1000)
   mash(edit on_a_jam, seed, 300)
 }
+
+// Takes a few hops that all land in the picture that's on the screen now, while the river goes on
+// for up to half a second.
+fn expect_a_run_of_hops_is_dry(take game: Game, edit rng: random.Rng) {
+  river = copy game.drive.river
+  picture = copy game.drive.afloat
+  var planner = copy game.driver, ticks_left = 5
+  for _ in 0..4 {
+    ways = Direction.all.filter(way => planner.aim(river, picture, way) is not none)
+    direction = rng.choice(ways) else return
+    _ = planner.hop(river, picture, direction)
+
+    delay = rng.below(ticks_left + 1)
+    ticks_left -= delay
+    wait(edit game, delay)
+    dunkings = game.driver.dunkings
+    game.hop(direction)
+    expect game.driver.dunkings == dunkings
+  }
+}
+
+test "any hops that the screen shows a way for are dry, for half a second" (seed: u32) {
+  set_time_limit(120s)
+  var game = Game.generate(seed), rng = random.new(seed)
+  for _ in 0..100 {
+    for _ in 0..4 { expect_a_run_of_hops_is_dry(game, edit rng) }
+    mash(edit game, rng.below(1_000_000), 8)
+  }
+}

@@ -20,7 +20,7 @@
 - A run sweeps a driver off a rock, a bar or a stepping stone and onto the timber. The bank, the dam and the boom are safe.
 - Every rock and bar has stepping stones to one bank. Logs float over the stones.
 - A hop from firm ground toward open water is refused. From a log, it's a dunking.
-- A hop with nowhere to land goes by what the screen showed in the last half second, from where it showed the driver, even if a run has swept the driver up since. After a hop, it goes from the place that the hop landed on.
+- A hop with nowhere to land goes by what the screen showed in the last half second, from where it showed the driver, even if a run has swept the driver up since. After a hop, it goes from where that hop would have landed in the picture. A shove in between changes nothing.
 - A dunking only costs time: a swim to firm ground, and two seconds of shivering.
 - A driver who rides a log to the mill steps onto the boom.
 - A pole can't move a held log that others rest on. Shoving a pried log cancels the pry.

@@ -21,9 +21,10 @@ pub data Spot { cell: Cell, footing: Footing }
 
 pub type Hop = landed | balked | dunked
 
-// A picture that has left the screen. `from` is where a hop that goes by it starts: the cell where
-// it showed the driver, or after a hop, where it showed the place that the hop landed on.
-pub data Glimpse { logs: List<Timber>, from: Cell?, tick: Int }
+// A picture that has left the screen. `from` is where a hop that goes by it starts: where it showed
+// the driver, and then wherever each hop would have landed in it. That's none after a hop that it
+// had no landing for, since the player can't have been going by it.
+pub data Glimpse { logs: List<Timber>, from: Spot?, tick: Int }
 
 pub type Driver {
   pub readonly spot: Spot,
@@ -112,21 +113,30 @@ fn along_the_shore(river: River, from: Cell, dy: Int) -> Spot? {
   Spot { cell: Cell { x, y: from.y + dy }, footing: :ground }
 }
 
-// Where a hop would land, going by the river as it is now.
-pub fn Driver.aim(self, river: River, logs: [Timber], direction: Direction) -> Spot? {
-  from = @spot.cell
-  if @spot.footing is :ground and river.terrain(from.x, from.y) is :bank and direction.dy != 0 {
-    return along_the_shore(river, from, direction.dy)
+fn Spot.aim(self, river: River, logs: [Timber], direction: Direction) -> Spot? {
+  is_on_bank = @footing is not :log(_, _) and river.terrain(@cell.x, @cell.y) is :bank
+  if is_on_bank
+      and direction.dy != 0
+      and along_the_shore(river, @cell, direction.dy) is some(spot) {
+    return spot
   }
 
-  landing(river, logs, from, direction)
+  landing(river, logs, @cell, direction)
+}
+
+// Where a hop would land, going by the river as it is now.
+pub fn Driver.aim(self, river: River, logs: [Timber], direction: Direction) -> Spot? {
+  @spot.aim(river, logs, direction)
+}
+
+fn Glimpse.aim(self, river: River, direction: Direction) -> Spot? {
+  (try @from).aim(river, @logs, direction)
 }
 
 // Where a hop would have landed a moment ago.
 fn Driver.late_aim(self, river: River, direction: Direction) -> Spot? {
   for seen in @glimpses {
-    from = seen.from else continue
-    if landing(river, seen.logs, from, direction) is some(spot) { return spot }
+    if seen.aim(river, direction) is some(spot) { return spot }
   }
 
   none
@@ -141,7 +151,7 @@ pub spec fn has_wood_ahead(logs: [Timber], from: Cell, direction: Direction) -> 
 }
 
 pub spec fn Glimpse.has_wood_ahead(self, direction: Direction) -> Bool {
-  @from is some(from) and has_wood_ahead(@logs, from, direction)
+  @from is some(from) and has_wood_ahead(@logs, from.cell, direction)
 }
 
 pub spec fn Driver.saw_wood_ahead(self, direction: Direction) -> Bool {
@@ -169,9 +179,9 @@ pub fn Driver.hop(edit self, river: River, logs: [Timber], direction: Direction)
   if not @can_act() { return :balked }
 
   if (@aim(river, logs, direction) else @late_aim(river, direction)) is some(aimed) {
+    for edit seen in @glimpses { seen.from = seen.aim(river, direction) }
     @spot = aimed.among(logs) else return :balked
     @balance = full_balance
-    for edit seen in @glimpses { seen.from = aimed.among(seen.logs)?.cell }
     return :landed
   }
 
@@ -189,7 +199,7 @@ fn Driver.fall_in(edit self, cell: Cell) {
 
 // Call this before anything moves the logs.
 pub fn Driver.glimpse(edit self, logs: [Timber], now: Int) {
-  @glimpses.insert(0, Glimpse { logs: copy logs, from: @spot.cell, tick: now })
+  @glimpses.insert(0, Glimpse { logs: copy logs, from: @spot, tick: now })
 }
 
 pub fn Driver.forget_old_glimpses(edit self, now: Int) {

@@ -66,7 +66,7 @@ pub fn Game.is_over(self) -> Bool { @drive.is_finished() or @ticks >= season_tic
 
 // What's on the screen.
 spec fn Game.picture(self) -> Glimpse {
-  Glimpse { logs: @drive.afloat, from: @driver.spot.cell, tick: @ticks }
+  Glimpse { logs: @drive.afloat, from: @driver.spot, tick: @ticks }
 }
 
 pub fn Game.tick(edit self) {

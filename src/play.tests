@@ -268,8 +268,10 @@ fn expect_a_run_of_hops_is_dry(take game: Game, edit rng: random.Rng) {
 test "any hops that the screen shows a way for are dry, for half a second" (seed: u32) {
   set_time_limit(120s)
   var game = Game.generate(seed), rng = random.new(seed)
-  for _ in 0..100 {
-    for _ in 0..4 { expect_a_run_of_hops_is_dry(game, edit rng) }
-    mash(edit game, rng.below(1_000_000), 8)
+  wait(edit game, rng.below(100))
+  for log in game.drive.afloat {
+    for offset in [0, log.length - 1] {
+      expect_a_run_of_hops_is_dry(Game.new(game.drive, log.cell(offset)), edit rng)
+    }
   }
 }

@@ -294,3 +294,24 @@ test "the tally and the score tell timber that's delivered from what's lost or l
   expect text.contains("Left on the river       250 board feet")
   expect wording.score(1, game) == "River 1: you delivered 180 of 860 board feet."
 }
+
+test "a rock still shows when a freed log has come to rest on top of it" {
+  var drive = drive_in(with_run_out("""
+    #============#
+    #...BBB......#
+    #...AAAA.....#
+    #....*.......#
+    #......CCC...#
+    #.......*....#
+    """))
+
+  // A runs onto its rock and fetches up on C. Now the rock holds B, which freeing C won't release.
+  _ = drive.pry(0)
+  for _ in 0..40 { _ = drive.tick() }
+  rock = Cell { x: 5, y: 3 }
+  expect drive.afloat[0].covers(rock) and drive.afloat[1].is_aground(drive.river)
+
+  var game = Game.new(drive, Cell { x: 0, y: 0 }), session = ui.Session.new((80, 24))
+  shown = tiles_on(render(edit session, edit game), game.driver.spot.cell)
+  expect shown.get(rock) is some(tile) and tile.is_wood() and tile.terrain() == :rock
+}

@@ -46,9 +46,24 @@ pub fn Tile.is_driver(self) -> Bool { @text.contains("@") }
 
 // This goes by shape alone, since the game can be played without color.
 pub fn Tile.is_wood(self) -> Bool {
-  not @text.is_blank() and @text.char_list().all(char => {
-    char is '(' | '═' | ')' | '╭' | '─' | '╮' | '│' | '╰' | '╯' | '≈' | '┊' | '▼' | '0'..='9' | ' '
+  rest = @text.char_list().filter(char => char != ' ' and ground_for(char) is none)
+  not rest.is_empty() and rest.all(char => {
+    char is '(' | '═' | ')' | '╭' | '─' | '╮' | '│' | '╰' | '╯' | '≈' | '┊' | '▼' | '0'..='9'
   })
+}
+
+pub fn Tile.has_number(self) -> Bool { @text.char_list().any(char => char.is_digit()) }
+
+table ground_for(char: Char) -> Terrain? {
+  '█'  => :rock
+  '░'  => :sand
+  ':'  => :bank
+  else => none
+}
+
+// The ground that shows from under wood.
+pub fn Tile.ground_beneath(self) -> Terrain? {
+  @text.char_list().filter_map(char => ground_for(char)).first()
 }
 
 pub fn Tile.terrain(self) -> Terrain {

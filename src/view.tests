@@ -4,6 +4,7 @@ import ./drive { Drive }
 import ./grid { Cell, Side }
 import ./pictures { drive_in, letters, two_rocks, with_run_out }
 import ./tiles { tiles_on }
+import ./timber { Timber }
 
 fn render_app(edit session: ui.Session, edit app: App) -> Frame {
   session.render((edit provider) => with ui.View = edit provider { show(edit app) })
@@ -93,8 +94,12 @@ fn expect_true_picture(game: Game, size: (Int, Int)) {
     if tile.is_driver() { continue }
 
     expect tile.is_wood() == game.drive.afloat.any(log => log.covers(cell))
-    if not tile.is_wood() and game.drive.river.contains(cell) {
-      expect tile.terrain() == game.drive.river.terrain(cell.x, cell.y)
+    terrain = game.drive.river.terrain(cell.x, cell.y)
+    if not tile.is_wood() {
+      if game.drive.river.contains(cell) { expect tile.terrain() == terrain }
+    } else if not tile.has_number() {
+      // Wood never hides anything that could hold a log.
+      expect tile.ground_beneath() == if terrain.stops_logs { terrain } else { none }
     }
   }
 }
@@ -111,6 +116,30 @@ test "every cell shows what's there, as a key log is tested, loosens and runs" {
     expect game.drive.afloat.any(log => log.motion is not :floating)
     for size in screen_sizes { expect_true_picture(game, size) }
   }
+}
+
+test "every cell shows what's there, in the piles that earlier runs have left" (seed: u16) {
+  set_time_limit(120s)
+  var drive = on_a_key_log(seed).drive, rng = random.new(seed)
+  for _ in 0..4 {
+    found = pile.piles(drive.river, drive.afloat).max_by(found => found.members.size) else break
+    key = found.key_logs(drive.afloat)[0]
+    var game = Game.new(drive, drive.afloat[key].cell(1))
+    game.test_strain()
+    expect_true_picture(game, screen_sizes[rng.below(screen_sizes.size)])
+
+    _ = drive.pry(key)
+    for _ in 0..rng.between(20, 100) { _ = drive.tick() }
+  }
+}
+
+test "every cell shows what's there, however a log lies on rock, sand or bank" {
+  river = pictures.river_in(with_run_out("#============#\n##.*.::.....##\n##...::.....##"))
+  log = Timber { id: 0, x: each(1..6), y: 1, lie: each(:across, :along), length: 3 }
+  var game = Game.new(Drive.new(river, [log], [], random.new(1)), log.cell(each(0..3)))
+  for size in [(80, 24), (115, 24)] { expect_true_picture(game, size) }
+  game.test_strain()
+  for size in [(80, 24), (115, 24)] { expect_true_picture(game, size) }
 }
 
 test "every cell shows what's there, from both banks and from the dam to the mill" {

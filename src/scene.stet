@@ -15,6 +15,10 @@ const flooded_green = Color.numbered(30)
 const foam_white = Color.numbered(195)
 const forest_green = Color.numbered(22)
 
+const rock_style = Style { color: :numbered(250), background: water_blue }
+const sand_style = Style { color: :numbered(180), background: :numbered(186) }
+const shore_style = Style { color: :numbered(255), background: :numbered(65) }
+
 // Which part of the map a frame shows. `left` and `top` are the cell in its first corner.
 pub data Camera { left: Int, top: Int, cell_width: Int }
 
@@ -41,8 +45,16 @@ fn Camera.put(self, edit frame: Frame, x: Int, y: Int, glyph: Str, style: Style)
   @put_text(edit frame, x, y, text, style)
 }
 
-fn Camera.put_text(self, edit frame: Frame, x: Int, y: Int, text: Str, style: Style) {
-  frame.put((x - @left) * @cell_width, y - @top, text, style)
+fn Camera.put_text(
+  self,
+  edit frame: Frame,
+  x: Int,
+  y: Int,
+  text: Str,
+  style: Style,
+  inset: Int = 0,
+) {
+  frame.put((x - @left) * @cell_width + inset, y - @top, text, style)
 }
 
 // A fixed scatter from 0 to 99, for placing trees and ripples.
@@ -108,11 +120,9 @@ fn terrain_look(river: River, x: Int, y: Int, ticks: Int) -> (Str, Style) {
     :water => water_look(river, x, y, ticks)
     :stone => ("▗▄▖", Style { color: :numbered(109), background: water_blue })
     :planks => ("╪╪╪", Style { color: :numbered(180), background: :numbered(58) })
-    :rock => (
-      rock_glyph(river.terrain(x - 1, y) is :rock, river.terrain(x + 1, y) is :rock),
-      Style { color: :numbered(250), background: water_blue },
-    )
-    :sand => ("░░░", Style { color: :numbered(180), background: :numbered(186) })
+    :rock =>
+      (rock_glyph(river.terrain(x - 1, y) is :rock, river.terrain(x + 1, y) is :rock), rock_style)
+    :sand => ("░░░", sand_style)
     :bank => {
       row = river.rows[y]
       is_shore = x == row.shore(:left) or x == row.shore(:right)
@@ -146,7 +156,7 @@ fn water_look(river: River, x: Int, y: Int, ticks: Int) -> (Str, Style) {
 // The last of the snow lies along the water's edge.
 fn shore_look(x: Int, y: Int) -> (Str, Style) {
   glyph = if scatter(x, y) < 50 { ":.." } else { "..:" }
-  (glyph, Style { color: :numbered(255), background: :numbered(65) })
+  (glyph, shore_style)
 }
 
 fn woods_look(x: Int, y: Int) -> (Str, Style) {
@@ -160,18 +170,13 @@ fn woods_look(x: Int, y: Int) -> (Str, Style) {
   (glyph, Style { color, background: forest_green })
 }
 
-pub fn draw_logs(edit frame: Frame, camera: Camera, logs: [Timber], ticks: Int) {
+pub fn draw_logs(edit frame: Frame, camera: Camera, river: River, logs: [Timber], ticks: Int) {
   for log in logs {
     var style = bark(log)
     if log.motion is :loosening(_) { style.reverse = ticks / 2 % 2 == 0 }
     if log.is_running() { style = Style { ..style, color: :numbered(231), bold: true } }
-    draw_log(
-      edit frame,
-      camera,
-      log,
-      style,
-      is_rolling: log.is_running() and (ticks / 2 + log.id) % 2 == 0,
-    )
+    is_rolling = log.is_running() and (ticks / 2 + log.id) % 2 == 0
+    draw_log(edit frame, camera, river, log, style, is_rolling)
   }
 }
 
@@ -189,7 +194,14 @@ fn bark(log: Timber) -> Style {
 }
 
 // A log is painted on exactly the cells that it covers, so any wood that shows can be stood on.
-fn draw_log(edit frame: Frame, camera: Camera, log: Timber, style: Style, is_rolling: Bool) {
+fn draw_log(
+  edit frame: Frame,
+  camera: Camera,
+  river: River,
+  log: Timber,
+  style: Style,
+  is_rolling: Bool,
+) {
   (first, middle, last) = match log.lie {
     :across if is_rolling => ("(≈≈", "≈≈≈", "≈≈)")
     :along if is_rolling => ("╭─╮", "┊ ┊", "╰─╯")
@@ -200,16 +212,38 @@ fn draw_log(edit frame: Frame, camera: Camera, log: Timber, style: Style, is_rol
   for offset in 0..log.length {
     cell = log.cell(offset)
     glyph = if offset == 0 { first } else if offset == log.length - 1 { last } else { middle }
-    camera.put(edit frame, cell.x, cell.y, glyph, style)
+    draw_wood(edit frame, camera, river, cell, glyph, style)
   }
 }
 
+// A run can leave a log on top of ground that then holds the next one. So that ground shows through
+// in one column of the cell, where it won't cover the log's end.
+fn draw_wood(
+  edit frame: Frame,
+  camera: Camera,
+  river: River,
+  cell: Cell,
+  glyph: Str,
+  style: Style,
+) {
+  camera.put(edit frame, cell.x, cell.y, glyph, style)
+  (ground, ground_style) = match river.terrain(cell.x, cell.y) {
+    :rock => ("█", rock_style)
+    :sand => ("░", sand_style)
+    :bank => (":", shore_style)
+    :water | :stone | :planks => return
+  }
+
+  inset = if glyph.ends_with(")") { 0 } else { camera.cell_width - 1 }
+  camera.put_text(edit frame, cell.x, cell.y, ground, ground_style, inset)
+}
+
 // Lights up the logs that press on the log `at`.
-pub fn draw_load(edit frame: Frame, camera: Camera, logs: [Timber], at: Size) {
+pub fn draw_load(edit frame: Frame, camera: Camera, river: River, logs: [Timber], at: Size) {
   lit = Style { color: :numbered(94), background: :numbered(222), underline: true }
   for other, is_on in pile.load(logs, at) {
     if is_on and other != at {
-      draw_log(edit frame, camera, logs[other], lit, is_rolling: false)
+      draw_log(edit frame, camera, river, logs[other], lit, is_rolling: false)
     }
   }
 }
@@ -234,14 +268,14 @@ pub fn draw_strain(
   if log.motion is not :floating { return }
   strain = pile.strain(logs, at)
   style = Style { color: :numbered(16), background: heat(strain), bold: true }
-  draw_log(edit frame, camera, log, style, is_rolling: false)
+  draw_log(edit frame, camera, river, log, style, is_rolling: false)
 
   is_held = pile.held(river, logs)
   for x in log.x..=log.right() {
     below = Cell { x, y: log.bottom() + 1 }
     is_on_wood = logs.find_where(other => other.covers(below)) is some(other) and is_held[other]
     if is_on_wood or river.terrain(x, below.y).stops_logs {
-      camera.put(edit frame, x, log.bottom(), "▼▼▼", style)
+      draw_wood(edit frame, camera, river, Cell { x, y: log.bottom() }, "▼▼▼", style)
     }
   }
 

@@ -96,11 +96,11 @@ fn draw_scene(edit frame: Frame, game: Game, piles: [Pile]) {
     Backwater { level: game.drive.water, fronts },
     game.ticks,
   )
-  scene.draw_logs(edit frame, camera, logs, game.ticks)
+  scene.draw_logs(edit frame, camera, river, logs, game.ticks)
 
   if game.notice() is :tested(id, reading) and reading is not :loose {
     if logs.find_where(log => log.id == id) is some(at) {
-      scene.draw_load(edit frame, camera, logs, at)
+      scene.draw_load(edit frame, camera, river, logs, at)
     }
   }
 

@@ -344,3 +344,17 @@ test "a rock still shows when a freed log has come to rest on top of it" {
   shown = tiles_on(render(edit session, edit game), game.driver.spot.cell)
   expect shown.get(rock) is some(tile) and tile.is_wood() and tile.terrain() == :rock
 }
+
+test "a tested log shows where it bears, even if that's only at its left end" {
+  picture = with_run_out("#============#\n#.BBB........#\n#AAAA........#\n##...........#")
+  var game = Game.new(drive_in(picture), Cell { x: 4, y: 2 }), session = ui.Session.new((80, 24))
+  session.send_keys("t")
+  expect render(edit session, edit game).text().contains("▼▼ 1══@/")
+}
+
+test "a log that was tested earlier still lights up when it presses on the next one" {
+  var game = Game.new(drive_in(two_rocks), Cell { x: 4, y: 5 }), session = ui.Session.new((80, 24))
+  session.send_keys("tjt")
+  shown = tiles_on(render(edit session, edit game), Cell { x: 4, y: 6 })
+  expect shown.get(Cell { x: 6, y: 5 }) is some(tile) and tile.style.underline
+}

@@ -3,7 +3,7 @@ import random
 import ./drive { Drive }
 import ./grid { Cell, Side }
 import ./pictures { drive_in, letters, two_rocks, with_run_out }
-import ./tiles { tiles_on }
+import ./tiles { Tile, tiles_on }
 import ./timber { Timber }
 
 fn render_app(edit session: ui.Session, edit app: App) -> Frame {
@@ -270,6 +270,58 @@ test "t lights up just the logs that press on the tested one, and marks where th
   tested = logs.first_where(log => log.covers(Cell { x, y })) else panic("the driver is on a log")
   for offset, mark in marks.char_list() {
     expect shown.get(tested.cell(offset)) is some(tile) and tile.text.ends_with("{mark}")
+  }
+}
+
+// A tested log has its strain on one cell, and a ▼ on every other that bears. The number hides a ▼
+// or the ground only if there's no plain cell for it.
+fn expect_true_marks(shown: Map<Cell, Tile>, game: Game, at: Size) {
+  river = game.drive.river
+  logs = game.drive.afloat
+  is_held = pile.held(river, logs)
+  var numbers = List<Int>(), hides_a_mark = false, has_plain_cell = false
+  for offset in 0..logs[at].length {
+    cell = logs[at].cell(offset)
+    tile = shown.get(cell) else return
+    if tile.is_driver() { continue }
+
+    below = cell.toward(:down, 1)
+    bears = not logs[at].covers(below)
+      and (river.terrain(below.x, below.y).stops_logs
+        or logs.find_where(log => log.covers(below)) is some(other) and is_held[other])
+    is_plain = not bears and not river.terrain(cell.x, cell.y).stops_logs
+    if is_plain { has_plain_cell = true }
+    if tile.text.trim().to_int() is some(number) {
+      numbers.push(number)
+      hides_a_mark = not is_plain
+    } else {
+      expect tile.text.contains("▼") == bears
+    }
+  }
+
+  expect numbers == [pile.strain(logs, at)] and not (hides_a_mark and has_plain_cell)
+}
+
+test "the marks and lights stay true as the driver tests log after log" (seed: u16) {
+  set_time_limit(120s)
+  var game = on_a_key_log(seed), rng = random.new(seed)
+  var session = ui.Session.new(screen_sizes[rng.between(2, 4)])
+  logs = copy game.drive.afloat
+  for _ in 0..12 {
+    game.test_strain()
+    shown = tiles_on(render(edit session, edit game), game.driver.spot.cell)
+    for at, log in logs {
+      if game.tested.has(log.id) { expect_true_marks(shown, game, at) }
+    }
+
+    if game.driver.underfoot(logs) is some(at) and pile.held(game.drive.river, logs)[at] {
+      for other, presses in pile.load(logs, at) {
+        tile = shown.get(logs[other].cell(0)) else continue
+        expect tile.style.underline == (presses and other != at)
+      }
+    }
+
+    game.hop(rng.choice(ways_to_wood(edit session, edit game)) else break)
   }
 }
 

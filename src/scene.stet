@@ -238,14 +238,10 @@ fn draw_wood(
   camera.put_text(edit frame, cell.x, cell.y, ground, ground_style, inset)
 }
 
-// Lights up the logs that press on the log `at`.
-pub fn draw_load(edit frame: Frame, camera: Camera, river: River, logs: [Timber], at: Size) {
+// Lights up a log that presses on the one that was just tested.
+pub fn draw_lit(edit frame: Frame, camera: Camera, river: River, log: Timber) {
   lit = Style { color: :numbered(94), background: :numbered(222), underline: true }
-  for other, is_on in pile.load(logs, at) {
-    if is_on and other != at {
-      draw_log(edit frame, camera, river, logs[other], lit, is_rolling: false)
-    }
-  }
+  draw_log(edit frame, camera, river, log, lit, is_rolling: false)
 }
 
 table heat(strain: Int) -> Color {
@@ -263,24 +259,29 @@ pub fn draw_strain(
   logs: [Timber],
   at: Size,
   driver_cell: Cell,
+  is_lit: Bool,
 ) {
   log = logs[at]
   if log.motion is not :floating { return }
   strain = pile.strain(logs, at)
-  style = Style { color: :numbered(16), background: heat(strain), bold: true }
+  style = Style { color: :numbered(16), background: heat(strain), bold: true, underline: is_lit }
   draw_log(edit frame, camera, river, log, style, is_rolling: false)
 
   is_held = pile.held(river, logs)
-  for x in log.x..=log.right() {
-    below = Cell { x, y: log.bottom() + 1 }
+  cells = List.filled_by(log.length, offset => log.cell(offset))
+  bearings = cells.filter(cell => {
+    below = cell.toward(:down, 1)
     is_on_wood = logs.find_where(other => other.covers(below)) is some(other) and is_held[other]
-    if is_on_wood or river.terrain(x, below.y).stops_logs {
-      draw_wood(edit frame, camera, river, Cell { x, y: log.bottom() }, "▼▼▼", style)
-    }
-  }
+    cell.y == log.bottom() and (is_on_wood or river.terrain(below.x, below.y).stops_logs)
+  })
 
-  // The number keeps out from under the driver's feet.
-  cell = if log.cell(0) == driver_cell { log.cell(1) } else { log.cell(0) }
+  for cell in bearings { draw_wood(edit frame, camera, river, cell, "▼▼▼", style) }
+
+  // The number keeps out from under the driver's feet, and off the ground and arrows if it can.
+  cell = cells.min_by(cell => {
+    (cell == driver_cell, river.terrain(cell.x, cell.y).stops_logs, bearings.has(cell))
+  }) else panic("a log has cells")
+
   digits = if strain < 100 { "{strain}" } else { "++" }
   camera.put_text(edit frame, cell.x, cell.y, digits.pad_start(camera.cell_width), style)
 }

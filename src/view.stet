@@ -98,17 +98,23 @@ fn draw_scene(edit frame: Frame, game: Game, piles: [Pile]) {
   )
   scene.draw_logs(edit frame, camera, river, logs, game.ticks)
 
-  if game.notice() is :tested(id, reading) and reading is not :loose {
-    if logs.find_where(log => log.id == id) is some(at) {
-      scene.draw_load(edit frame, camera, river, logs, at)
-    }
-  }
-
+  lit = lit_logs(game)
   for at, log in logs {
+    if lit.has(at) { scene.draw_lit(edit frame, camera, river, log) }
     if game.tested.has(log.id) {
-      scene.draw_strain(edit frame, camera, river, logs, at, game.driver.spot.cell)
+      scene.draw_strain(edit frame, camera, river, logs, at, game.driver.spot.cell, lit.has(at))
     }
   }
 
   scene.draw_driver(edit frame, camera, game.driver.spot, game.ticks)
+}
+
+// The logs that press on the one that was just tested.
+fn lit_logs(game: Game) -> List<Int> {
+  logs = game.drive.afloat
+  :tested(id, reading) = game.notice() else return []
+  if reading is :loose { return [] }
+  at = logs.find_where(log => log.id == id) else return []
+  presses = pile.load(logs, at)
+  List.filled_by(logs.size, other => other).filter(other => presses[other] and other != at)
 }

@@ -62,6 +62,10 @@ pub spec fn has_id(logs: [Timber], id: Int) -> Bool {
   any log in logs { log.id == id }
 }
 
+spec fn has_pried_log(logs: [Timber]) -> Bool {
+  any log in logs { log.motion is :loosening(_) }
+}
+
 spec fn are_apart(logs: [Timber]) -> Bool {
   every a in 0..logs.size {
     every b in 0..logs.size {
@@ -131,6 +135,16 @@ pub fn Drive.tick(edit self, spared: Cell? = none) -> Int {
     }
   }
 
+  // A pile never breaks by itself. Unless a log has been pried or there's a flood, each held log
+  // stays where it is, and isn't running.
+  claim if not has_pried_log(old @afloat) and @water < flood.crest {
+    every at, log in old @afloat {
+      if pile.held(@river, old @afloat)[at] and log.bottom() < @river.boom_row() {
+        @afloat.has(Timber { ..log, motion: :floating })
+      }
+    }
+  }
+
   claim @follows(old self)
 
   released = @loosen()
@@ -143,6 +157,24 @@ pub fn Drive.tick(edit self, spared: Cell? = none) -> Int {
 
 // A pole can move a log one cell sideways, unless it's holding others back.
 pub fn Drive.shove(edit self, at: Size, side: Side) -> Shove {
+  require at < @afloat.size
+
+  // A pole is no way to break a jam. It leaves alone a held log that another rests on, and every
+  // log but the one that it pushes.
+  claim if pile.held(@river, old @afloat)[at]
+      and any log in old @afloat { log.rests_on((old @afloat)[at]) } {
+    @afloat == old @afloat
+  }
+
+  claim @afloat.size == (old @afloat).size
+    and every other, log in old @afloat { other == at or @afloat[other] == log }
+
+  prove every above in 0..@afloat.size {
+    if @afloat[above].rests_on(@afloat[at]) { pile.strain(@afloat, at) > 0 }
+  } by {
+    if @afloat[above].rests_on(@afloat[at]) { pile.strain_grows_downstream(@afloat, above, at) }
+  }
+
   if pile.held(@river, @afloat)[at] and pile.strain(@afloat, at) > 0 { return :under_strain }
   shoved = @afloat[at].moved(side.dx, 0)
   is_clear = current.is_in_open_water(@river, shoved) and current.has_room(@afloat, shoved)
@@ -166,6 +198,9 @@ pub fn Drive.pry(edit self, at: Size) -> Pry {
     @afloat[other] == if other == at { Timber { ..log, motion: @afloat[at].motion } } else { log }
   }
 
+  // Holding the key down doesn't put off the moment when it lets go.
+  claim if (old @afloat)[at].motion is :loosening(_) { @afloat == old @afloat }
+
   // The log that a test calls the key never refuses.
   claim if pile.read_strain(@river, old @afloat, at) is :key(_) { result is :gave }
 
@@ -179,9 +214,12 @@ pub fn Drive.pry(edit self, at: Size) -> Pry {
 fn Drive.loosen(edit self) -> Int {
   claim @afloat.size == (old @afloat).size
   claim every at, log in old @afloat { @afloat[at] == Timber { ..log, motion: @afloat[at].motion } }
+  claim has_pried_log(old @afloat) or @afloat == old @afloat
 
   var released = 0
   for at in 0..@afloat.size {
+    invariant has_pried_log(old @afloat) or @afloat == old @afloat
+
     :loosening(ticks) = @afloat[at].motion else continue
     if ticks > 1 { @afloat[at].motion = :loosening(ticks - 1) } else { released += @let_go(at) }
   }
@@ -194,11 +232,16 @@ fn Drive.let_go(edit self, key: Size) -> Int {
   require key < @afloat.size
   claim @afloat.size == (old @afloat).size
 
-  // A log is set running if it pressed on the key and nothing else holds it. No other is touched.
+  // A log is set running if it pressed on the key and nothing else holds it. No other is touched,
+  // except that the key stops loosening.
   claim every at, log in old @afloat {
     is_released = pile.presses_on(old @afloat, at, key)
       and not pile.is_held_elsewhere(@river, old @afloat, at, key)
-    if is_released { @afloat[at].is_running() } else { at == key or @afloat[at] == log }
+    if is_released {
+      @afloat[at].is_running()
+    } else {
+      @afloat[at] == if at == key { Timber { ..log, motion: :floating } } else { log }
+    }
   }
 
   claim if pile.is_wedged(@river, old @afloat, key) { @afloat[key].is_running() }
@@ -250,10 +293,10 @@ fn Drive.wash_away(edit self, spared: Cell?) {
 fn Drive.flow(edit self) {
   claim are_same_logs(old @afloat, @afloat)
 
-  // The current never moves a log that's held.
+  // The current never moves a log that's held, or sets it running.
   claim every at, log in old @afloat {
     if pile.held(@river, old @afloat)[at] {
-      (@afloat[at].x, @afloat[at].y, @afloat[at].lie) == (log.x, log.y, log.lie)
+      @afloat[at] == if log.is_running() { Timber { ..log, motion: :floating } } else { log }
     }
   }
 

@@ -107,6 +107,19 @@ test "freeing a log releases just the logs that it was holding" {
   expect drive.is_finished() and drive.delivered == drive.cut
 }
 
+test "a pried log stays if another has lodged under it by the time it lets go" {
+  var drive = drive_in(with_run_out("""
+    #============#
+    #.CCC........#
+    #..AAAA......#
+    #..*...BBB...#
+    #.....*......#
+    """))
+  expect drive.pry(0) == :gave and drive.shove(1, :left) == :moved
+  drive.run(loosening_ticks - 1)
+  expect drive.tick() == 0 and drive.running_letters() == "" and drive.held_letters() == "ABC"
+}
+
 test "a log that rests on others can't be pried, and a loose one needn't be" {
   var drive = drive_in(two_rocks)
   expect drive.pry(3) == :pinned and drive.pry(6) == :already_free

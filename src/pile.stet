@@ -137,6 +137,7 @@ pub spec fn is_held_elsewhere(river: River, logs: [Timber], at: Int, key: Int) -
 // How many other logs press on this one.
 pub fn strain(logs: [Timber], at: Size) -> Int {
   require at < logs.size
+  claim result >= 0
   claim result + 1 == range_list(0, logs.size)
     .count(other => 0 <= other < logs.size and presses_on(logs, other, at))
 

@@ -172,6 +172,7 @@ pub fn Driver.hop(edit self, river: River, logs: [Timber], direction: Direction)
   }
 
   claim if result is :landed { @balance == full_balance }
+  claim if result is :balked { @spot == old @spot }
 
   // Nobody is dunked by a hop from firm ground.
   claim if old @spot.footing is :ground { @can_act() }

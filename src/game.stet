@@ -81,6 +81,8 @@ pub fn Game.tick(edit self) {
       and any log in @drive.afloat { log.is_running() and log.covers(@driver.spot.cell) }
   }
 
+  claim @driver.balance >= old @driver.balance - 1 or @driver.balance == driver.full_balance
+
   // The picture that was on the screen joins those of the last half second.
   claim if (old self).is_over() {
     identical(self, old self)
@@ -113,6 +115,20 @@ pub fn Game.hop(edit self, direction: Direction) {
   claim if has_wood_ahead(@drive.afloat, old @driver.spot.cell, direction)
       or (old @driver).saw_wood_ahead(direction) {
     @driver.can_act() == (old @driver).can_act()
+  }
+
+  // From a log, a hop at wood really goes that way, and no farther than three cells.
+  claim if old @driver.spot.footing is :log(_, _)
+      and has_wood_ahead(@drive.afloat, old @driver.spot.cell, direction) {
+    any distance in 1..=3 {
+      @driver.spot.cell.x == (old @driver.spot.cell).x + direction.dx * distance
+        and @driver.spot.cell.y == (old @driver.spot.cell).y + direction.dy * distance
+    }
+  }
+
+  // Whatever it lands on, the driver has a second and a half before it can throw them.
+  claim if @driver.can_act() and @driver.spot != old @driver.spot {
+    @driver.balance >= ticks_per_second * 3 / 2
   }
 
   if @driver.hop(@drive.river, @drive.afloat, direction) is :dunked { @tell(:missed) }

@@ -259,3 +259,14 @@ test "two quick hops by one picture are dry, even if the first meets a log that 
   game.hop(:down)
   expect game.driver.dunkings == 0 and game.place() == (7, 5)
 }
+
+test "a hop onto a running log is good for a second and a half" {
+  var game = game_in(with_run_out(small_jam), 7, 3)
+  game.pry()
+  game.run(15)
+  game.hop(:right)
+  game.run(15)
+  expect game.driver.can_act()
+  game.tick()
+  expect game.notice() == :thrown
+}

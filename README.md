@@ -26,18 +26,18 @@ It needs a UTF-8 terminal, and is best at 80 by 24 or larger. It saves nothing.
 
 The current runs down the screen, so a log rests on whatever is directly below it. Its strain is the number of logs that press on it, directly or through others. The key log is the one under the most strain, and it's always hard against rock, sand or bank. Testing a log lights up all that press on it, and leaves its strain on show, with a ▼ wherever it bears. The number covers one of those only if it has nowhere else to go. A log that rests on two wedges stays until both are gone. Where a run has left a log on top of rock, sand or bank, that shows through as `█`, `░` or `:`, and it still holds whatever is behind it.
 
-The big red pines start most jams, unless you pole them clear. While there's a jam the water rises, and once it tops the banks it carries logs away. You have eight minutes. The map on the right shows where the trouble is, and `Safe` shows which hops have somewhere to land.
+The big red pines start most jams, unless you pole them clear. While there's a jam the water rises, and once the gauge is full it carries logs away. You have eight minutes. The map on the right shows where the trouble is, and `Safe` shows which hops have somewhere to land.
 
 ## What's proved
-- A log counts as held exactly when it's aground, or a chain of logs, each directly above the next, leads from it to one that is. A running log rides over the ground, so it isn't aground. The current never moves a held log.
+- A log counts as held exactly when it's aground, or a chain of logs, each directly above the next, leads from it to one that is. A running log rides over the ground, so it isn't aground. Unless a log has been pried or the water is at its height, no held log moves or starts to run by itself. A pole never moves a held log that another rests on.
 - Every held log is in exactly one pile, and no other log is in any. A pile's logs are joined by resting on one another, and no held log outside it rests on it or holds it up.
 - A log's strain is the number of logs that press on it, and is more than that of any log that rests on it. Every pile has a key log, and its key logs are exactly those under the most strain.
 - Every key log can be pried, and so can any held log that doesn't rest on another held log. The reading of a tested log has its true strain, and says "key" exactly when it's a key log of a jam. That Space and `t` act on the log underfoot, and the words for a reading, are only tested.
-- A pried log starts to loosen. When it lets go, it sets running exactly the logs that pressed on it and that nothing else holds, itself included if it's still wedged, and leaves the others as they were. That it lets go after a second and a half, and that those logs then float clear, is only tested.
-- If there's wood within three cells of you, a hop at it doesn't dunk you, whether you hop at once or up to half a second later. That's for a player who presses no other key in between. A second quick hop by the same picture is only tested, and so is that the screen shows the wood where it is. A hop from firm ground never dunks you.
-- If you stand still, only a running log can throw you, and only when your balance has run down, a tick at a time. A hop that lands restores it, and so does a tick anywhere but on a running log.
+- A pried log starts to loosen, and prying it again doesn't delay that. When it lets go, it sets running exactly the logs that pressed on it and that nothing else holds, itself included if it's still wedged, and leaves the others as they were. That it lets go after a second and a half, and that those logs then float clear, is only tested.
+- If there's wood within three cells of you, a hop at it doesn't dunk you, whether you hop at once or up to half a second later. You may shove, test or pry in between. Several quick hops by the same picture are only tested, and so is that the screen shows the wood where it is. From a log, a hop at wood that's there now does take you one to three cells that way. A hop from firm ground never dunks you.
+- If you stand still, only a running log can throw you, and only when your balance has run down, a tick at a time. A hop that lands restores it, to a second and a half, and so does a tick anywhere but on a running log.
 - When you're on a log, it's afloat and you're where its wood is. Unless you hop or are thrown, it carries you until it reaches the mill, so a flood never takes it from under you.
-- The timber that's delivered, lost, afloat and still stacked always adds up to the winter's cut. What's delivered is just the logs that left the river at the mill's boom, and a log that drifts there is counted at once. Timber is lost only while the water is over the banks. How a log gets to the boom, and that the screen shows these numbers, are only tested.
+- The timber that's delivered, lost, afloat and still stacked always adds up to the winter's cut. What's delivered is just the logs that left the river at the mill's boom, and a log that drifts there is counted at once. Timber is lost only while the water is at its height. How a log gets to the boom, and that the screen shows these numbers, are only tested.
 - No two logs ever overlap.
 
 Finding the piles and their keys is proved to end, and never to panic. Elsewhere the proofs cover calls that return, and indexes and sums are checked at run time.
@@ -45,7 +45,7 @@ Finding the piles and their keys is proved to end, and never to panic. Elsewhere
 ## What's only tested
 - **That every jam can be reached.** On generated rivers, every place in the channel where a log could run aground is one hop from ground that you can get to dry, with no timber to help.
 - **That every jam can be cleared.** Bots play whole drives with the player's own moves: one that's quick, one that starts up to 100 seconds late, and one that takes up to a minute over each jam. Before each pry, a bot checks that it could get to every key of every pile from either bank, dry and with no help from drifting timber. After it, the freed logs have to get past the wedge or fetch up on another pile, and the rest have to stay put. The first two bots have to empty the river.
-- **That the screen is true.** Each cell in view is compared with the river and its logs, at six sizes from 24 by 12 to 160 by 50, as a key log is tested, loosens and runs. At those sizes and times, hops at the wood that's shown are tried up to half a second late.
+- **That the screen is true.** Each cell in view is compared with the river and its logs, at six sizes from 24 by 12 to 160 by 50, as a key log is tested, loosens and runs, and in the piles that runs leave behind. That includes ground that's under a log, and each tested log's number, arrows and light. At those sizes and times, hops at the wood that's shown are tried up to half a second late.
 - The river's shape, how the current steers, how fast the water rises, the keys and the gauges.
 
 ## The source

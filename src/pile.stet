@@ -248,7 +248,6 @@ fn gather(logs: [Timber], edit is_left: [Bool], first: Size) -> Pile {
   var members: List<Size> = [first], next = 0
   while next < members.size {
     decreases is_left.count(is_so => is_so) + members.size - next
-    invariant members.has(first) and are_joined(logs, members)
     invariant every at in 0..logs.size {
       members.count_of(at) + one_if(is_left[at]) == one_if((old is_left)[at])
     }

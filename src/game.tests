@@ -270,3 +270,12 @@ test "a hop onto a running log is good for a second and a half" {
   game.tick()
   expect game.notice() == :thrown
 }
+
+test "a burst of shoves remembers each picture once" {
+  var game = game_in(with_run_out("#============#\n#....AAAA....#"), 6, 1)
+  for _ in 0..200 {
+    for side in Side.all { game.shove(side) }
+  }
+
+  expect game.driver.glimpses.size == 2
+}

@@ -198,9 +198,11 @@ fn Driver.fall_in(edit self, cell: Cell) {
   @dunkings += 1
 }
 
-// Call this before anything moves the logs.
+// Call this before anything moves the logs. Any number of keys can come in one tick, so a picture
+// that's already there isn't kept twice.
 pub fn Driver.glimpse(edit self, logs: [Timber], now: Int) {
-  @glimpses.insert(0, Glimpse { logs: copy logs, from: @spot, tick: now })
+  seen = Glimpse { logs: copy logs, from: @spot, tick: now }
+  if not @glimpses.has(seen) { @glimpses.insert(0, seen) }
 }
 
 pub fn Driver.forget_old_glimpses(edit self, now: Int) {

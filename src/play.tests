@@ -275,3 +275,16 @@ test "any hops that the screen shows a way for are dry, for half a second" (seed
     }
   }
 }
+
+// These figures were recorded before there were ice jams.
+test "the drive plays as it always has" {
+  var outcomes = List<(Int, Int, Int, Int)>()
+  for seed in 1..=3 {
+    var game = Game.generate(seed)
+    mash(edit game, seed, 500)
+    _ = play(edit game, 200)
+    outcomes.push((game.ticks, game.drive.delivered, game.drive.lost, game.driver.dunkings))
+  }
+
+  expect outcomes == [(2829, 11190, 2930, 10), (2155, 9920, 4200, 5), (2389, 10710, 3410, 8)]
+}

@@ -3,6 +3,7 @@ import random { Rng }
 import ./current
 import ./flood { Level }
 import ./grid { Cell, Side }
+import ./mode { Mode }
 import ./pile
 import ./river { River }
 import ./timber { Length, Timber, board_feet }
@@ -29,6 +30,7 @@ pub type Pry = gave | pinned | already_free
 pub type Shove = moved | blocked | under_strain
 
 pub type Drive {
+  pub readonly mode: Mode,
   pub readonly river: River,
   pub readonly afloat: List<Timber>,
   // The logs that are still stacked at the landing.
@@ -38,6 +40,7 @@ pub type Drive {
   pub readonly delivered: Int = 0,
   pub readonly lost: Int = 0,
   pub readonly water: Level = 0,
+  ticks_in_jam: Size = 0,
   ticks_in_flood: Int = 0,
   next_id: Int,
   rng: Rng,
@@ -85,12 +88,13 @@ pub fn Drive.new(
   take afloat: List<Timber>,
   take stacked: List<Length>,
   rng: Rng,
+  mode: Mode = :drive,
 ) -> Drive {
   proved require are_apart(afloat)
 
   cut = afloat.sum(log => board_feet(log.length)) + stacked.sum(length => board_feet(length))
   next_id = afloat.map(log => log.id + 1).max() else 0
-  Drive { river, afloat, stacked, cut, next_id, rng }
+  Drive { mode, river, afloat, stacked, cut, next_id, rng }
 }
 
 pub fn Drive.generate(seed: Int) -> Drive {
@@ -266,7 +270,12 @@ fn Drive.let_go(edit self, key: Size) -> Int {
 // Moves the water's level, and returns whether it's time for the flood to take a log.
 fn Drive.rise(edit self) -> Bool {
   stacked = pile.piles(@river, @afloat).sum(found => found.members.size - 1)
-  @water = flood.next_level(@water, stacked)
+  @water = match @mode {
+    :drive => flood.next_level(@water, stacked)
+    :ice_jams => flood.next_steady_level(@water, stacked, @ticks_in_jam)
+  }
+
+  @ticks_in_jam = if stacked > 0 { @ticks_in_jam + 1 } else { 0 }
   @ticks_in_flood = if @water == flood.crest { @ticks_in_flood + 1 } else { 0 }
   @ticks_in_flood % washout_ticks == 1
 }

@@ -197,3 +197,16 @@ test "no log is launched aground" (seed: Seed) {
     expect not drive.afloat.any(log => log.y == 1 and log.is_aground(drive.river))
   }
 }
+
+test "an ice jam of any size fills the gauge steadily in a minute, and then floods" {
+  var drive = drive_in(each(with_run_out(tower), two_rocks), :ice_jams)
+  for tick in 1..=600 {
+    expect drive.lost == 0
+    drive.run(1)
+    expect drive.water == 1000 * tick / 600
+  }
+
+  expect drive.lost > 0
+  drive.run(200)
+  expect drive.water == 0 and not drive.is_finished()
+}

@@ -10,6 +10,17 @@ pub fn next_level(level: Level, stacked: Size) -> Level {
   if stacked == 0 { max(level - 8, 0) } else { min(level + min(2 + stacked / 15, 4), crest) }
 }
 
+// An ice jam of any size fills the gauge in this long.
+const ticks_to_fill = 600
+
+// The same in the ice jams, once a jam has stood for `ticks`. The rate isn't a whole number, so
+// each tick adds what has come due.
+pub fn next_steady_level(level: Level, stacked: Size, ticks: Size) -> Level {
+  if stacked == 0 { return next_level(level, 0) }
+  due = crest * (ticks + 1) / ticks_to_fill - crest * ticks / ticks_to_fill
+  min(level + due, crest)
+}
+
 // Breaking part of a jam lets out that part of the water.
 pub fn after_release(level: Level, released: Size, held: Size) -> Level {
   require released <= held, held > 0

@@ -12,6 +12,9 @@ const head_start_ticks = 220
 // The spring high water lasts this long. Timber that isn't at the mill by then is left to rot.
 const season_ticks = 8 * 60 * ticks_per_second
 
+// A round of the ice jams is shorter.
+const round_ticks = 3 * 60 * ticks_per_second
+
 const notice_ticks = 50
 
 // What has just happened, for the view to put into words.
@@ -60,9 +63,16 @@ pub fn Game.generate(seed: Int) -> Game {
   Game.new(drive, start)
 }
 
-pub fn Game.seconds_left(self) -> Int { (season_ticks - @ticks).ceil_div(ticks_per_second) }
+fn Game.time_limit(self) -> Int {
+  match @drive.mode {
+    :drive => season_ticks
+    :ice_jams => round_ticks
+  }
+}
 
-pub fn Game.is_over(self) -> Bool { @drive.is_finished() or @ticks >= season_ticks }
+pub fn Game.seconds_left(self) -> Int { (@time_limit() - @ticks).ceil_div(ticks_per_second) }
+
+pub fn Game.is_over(self) -> Bool { @drive.is_finished() or @ticks >= @time_limit() }
 
 // What's on the screen.
 spec fn Game.picture(self) -> Glimpse {

@@ -279,3 +279,16 @@ test "a burst of shoves remembers each picture once" {
 
   expect game.driver.glimpses.size == 2
 }
+
+fn round_in(picture: Str, x: Int, y: Int) -> Game {
+  Game.new(drive_in(with_run_out(picture), :ice_jams), Cell { x, y })
+}
+
+test "a round of the ice jams ends after three minutes" {
+  var game = round_in(small_jam, 0, 0)
+  expect game.seconds_left() == 180
+  game.run(1799)
+  expect not game.is_over()
+  game.tick()
+  expect game.is_over() and game.seconds_left() == 0
+}

@@ -3,6 +3,7 @@
 import random
 import ./drive { Drive }
 import ./grid { Cell }
+import ./mode { Mode }
 import ./river { River, Row }
 import ./timber { Timber }
 
@@ -71,8 +72,8 @@ pub const two_rocks = """
   #============#
   """
 
-pub fn drive_in(picture: Str) -> Drive {
-  Drive.new(river_in(picture), logs_in(picture), [], random.new(1))
+pub fn drive_in(picture: Str, mode: Mode = :drive) -> Drive {
+  Drive.new(river_in(picture), logs_in(picture), [], random.new(1), mode)
 }
 
 // Adds straight water and a boom below a picture that's 14 cells wide.

@@ -15,6 +15,8 @@ const season_ticks = 8 * 60 * ticks_per_second
 // A round of the ice jams is shorter.
 const round_ticks = 3 * 60 * ticks_per_second
 
+const tests_per_round = 3
+
 const notice_ticks = 50
 
 // What has just happened, for the view to put into words.
@@ -31,6 +33,7 @@ pub type Notice =
   | freed_one
   | hauled(logs: Int)
   | tested(id: Int, pile.Reading)
+  | no_tests_left
 
 pub type Game {
   pub readonly drive: Drive,
@@ -38,6 +41,8 @@ pub type Game {
   pub readonly ticks: Int = 0,
   // The ids of the held logs that have been tested, whose strain stays on show.
   pub readonly tested: List<Int> = [],
+  // This is none in the drive, which doesn't count tests.
+  pub readonly tests_left: Size?,
   // The latest notice, and the tick when it was given.
   told: (Notice, Int)? = none,
 }
@@ -50,7 +55,8 @@ pub type Game {
 
 pub fn Game.new(take drive: Drive, start: Cell) -> Game {
   driver = Driver.new(drive.river, drive.afloat, start)
-  Game { drive, driver }
+  tests_left: Size? = if drive.mode is :ice_jams { tests_per_round } else { none }
+  Game { drive, driver, tests_left }
 }
 
 // The driver starts on a log near the head of the drive.
@@ -205,11 +211,38 @@ pub fn Game.shove(edit self, side: Side) {
 }
 
 pub fn Game.test_strain(edit self) {
+  // Where tests are counted, each number that's put on show costs one, and nothing else does.
+  claim if old @tests_left is some(had) {
+    @tests_left is some(left) and left + @tested.size == had + (old @tested).size
+  } else {
+    @tests_left is none
+  }
+
+  // A held log is read only if it's been paid for, and is refused only when no tests are left.
+  claim if @driver.underfoot(@drive.afloat) is some(at) {
+    id = @drive.afloat[at].id
+    is_held = pile.held(@drive.river, @drive.afloat)[at]
+    if is_held and not (old @tested).has(id) and old @tests_left == 0 {
+      @notice() == :no_tests_left and @tested == old @tested
+    } else {
+      @notice() == :tested(id, pile.read_strain(@drive.river, @drive.afloat, at))
+        and (if is_held { @tested.has(id) } else { @tested == old @tested })
+    }
+  }
+
   if not @driver.can_act() { return }
   at = @driver.underfoot(@drive.afloat) else return @tell(:no_log_underfoot)
   id = @drive.afloat[at].id
   reading = pile.read_strain(@drive.river, @drive.afloat, at)
-  if reading is not :loose { @tested.push_unique(id) }
+  if reading is not :loose and not @tested.has(id) {
+    if @tests_left is some(left) {
+      if left == 0 { return @tell(:no_tests_left) }
+      @tests_left = left - 1
+    }
+
+    @tested.push(id)
+  }
+
   @tell(:tested(id, reading))
 }
 

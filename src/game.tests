@@ -292,3 +292,34 @@ test "a round of the ice jams ends after three minutes" {
   game.tick()
   expect game.is_over() and game.seconds_left() == 0
 }
+
+fn Game.hop_along(edit self, directions: [Direction]) {
+  for direction in directions { @hop(direction) }
+}
+
+test "a round has three tests, and a loose log or one that's been tested is free" {
+  var game = Game.new(drive_in(two_rocks, :ice_jams), Cell { x: 3, y: 2 })
+  game.test_strain()
+  game.test_strain()
+  expect game.tests_left == 2
+  game.hop(:down)
+  game.test_strain()
+  expect game.tests_left == 1
+  game.hop_along([:down, :down, :right])
+  game.test_strain()
+  expect game.tests_left == 0 and game.tested == [4, 2, 3]
+
+  game.hop(:down)
+  game.test_strain()
+  expect game.notice() == :no_tests_left and game.tested == [4, 2, 3]
+  game.hop(:down)
+  game.test_strain()
+  expect game.notice() == :tested(6, :loose)
+  game.hop_along([:up, :up])
+  game.test_strain()
+  expect game.notice() == :tested(3, :pinned(0))
+
+  game.hop(:down)
+  game.pry()
+  expect game.notice() == :gave
+}

@@ -410,3 +410,23 @@ test "a log that was tested earlier still lights up when it presses on the next 
   shown = tiles_on(render(edit session, edit game), Cell { x: 4, y: 6 })
   expect shown.get(Cell { x: 6, y: 5 }) is some(tile) and tile.style.underline
 }
+
+test "with no tests left, t shows nothing new, but still lights up for a log that was tested" {
+  var game = Game.new(drive_in(two_rocks, :ice_jams), Cell { x: 3, y: 3 })
+  var session = ui.Session.new((80, 24))
+  session.send_keys("tktjjjltjt")
+  frame = render(edit session, edit game)
+  expect frame.text().contains("No tests left. Read the pile.")
+  for cell, tile in tiles_on(frame, Cell { x: 4, y: 6 }) {
+    expect not tile.style.underline
+    if game.drive.afloat[0].covers(cell) {
+      expect not tile.has_number() and not tile.text.contains("▼")
+    }
+  }
+
+  session.send_keys("kht")
+  again = render(edit session, edit game)
+  expect again.text().contains("It creaks under 1 log,")
+  shown = tiles_on(again, Cell { x: 3, y: 5 })
+  expect shown.get(Cell { x: 4, y: 2 }) is some(tile) and tile.style.underline
+}

@@ -66,6 +66,7 @@ pub fn notice(what: Notice) -> Text {
     :freed_one => "That log is away, and nothing else goes with it."
     :hauled(count) => "She hauls! {logs(count)} let go at once."
     :tested(_, reading) => strain(reading)
+    :no_tests_left => "No tests left. Read the pile."
   }
 }
 

@@ -25,7 +25,8 @@ const run_rows = 14
 // While the river is over its banks, it takes a log this often.
 const washout_ticks = 12
 
-pub type Pry = gave | pinned | already_free
+// A `wrong` pry gives too, but at a cost.
+pub type Pry = gave | wrong | pinned | already_free
 
 pub type Shove = moved | blocked | under_strain
 
@@ -66,7 +67,7 @@ pub spec fn has_id(logs: [Timber], id: Int) -> Bool {
 }
 
 spec fn has_pried_log(logs: [Timber]) -> Bool {
-  any log in logs { log.motion is :loosening(_) }
+  any log in logs { log.motion is :loosening(_, _) }
 }
 
 spec fn are_apart(logs: [Timber]) -> Bool {
@@ -187,15 +188,19 @@ pub fn Drive.shove(edit self, at: Size, side: Side) -> Shove {
   @afloat[at] = shoved
 
   // It may be off the ground now, with nothing left to let go of.
-  if shoved.motion is :loosening(_) { @afloat[at].motion = :floating }
+  if shoved.motion is :loosening(_, _) { @afloat[at].motion = :floating }
   :moved
 }
 
 // Any wedged log can be pried, whether or not it's the key.
 pub fn Drive.pry(edit self, at: Size) -> Pry {
   require at < @afloat.size
-  claim (result is :gave) == pile.is_wedged(@river, old @afloat, at)
-  claim if result is :gave { @afloat[at].motion is :loosening(_) } else { @afloat == old @afloat }
+  claim (result is :gave | :wrong) == pile.is_wedged(@river, old @afloat, at)
+  claim if result is :gave | :wrong {
+    @afloat[at].motion is :loosening(_, _)
+  } else {
+    @afloat == old @afloat
+  }
 
   // Nothing moves yet, and no other log is touched.
   claim @afloat.size == (old @afloat).size and every other, log in old @afloat {
@@ -203,15 +208,39 @@ pub fn Drive.pry(edit self, at: Size) -> Pry {
   }
 
   // Holding the key down doesn't put off the moment when it lets go.
-  claim if (old @afloat)[at].motion is :loosening(_) { @afloat == old @afloat }
+  claim if (old @afloat)[at].motion is :loosening(_, _) { @afloat == old @afloat }
 
-  // The log that a test calls the key never refuses.
+  // The log that a test calls the key never refuses, and is never wrong.
   claim if pile.read_strain(@river, old @afloat, at) is :key(_) { result is :gave }
+
+  // Only the ice jams have wrong pries. One starts loosening a log of a jam that isn't its key.
+  claim (result is :wrong)
+    == (@mode is :ice_jams
+      and (old @afloat)[at].motion is :floating
+      and @afloat[at].motion is :loosening(_, _)
+      and pile.read_strain(@river, old @afloat, at) is not :key(_)
+      and any found in pile.piles(@river, old @afloat) {
+        found.members.size > 1 and found.members.has(at)
+      })
+
+  // It adds half the gauge now, and will let none out.
+  claim @water
+    == if result is :wrong { min(old @water + flood.crest / 2, flood.crest) } else { old @water }
+  claim if (old @afloat)[at].motion is :floating
+      and @afloat[at].motion is :loosening(_, lets_out_water) {
+    lets_out_water == (result is :gave)
+  }
 
   if not pile.held(@river, @afloat)[at] { return :already_free }
   if not pile.is_wedged(@river, @afloat, at) { return :pinned }
-  if @afloat[at].motion is :floating { @afloat[at].motion = :loosening(loosening_ticks) }
-  :gave
+  if @afloat[at].motion is not :floating { return :gave }
+
+  is_wrong = @mode is :ice_jams and pile.is_lesser_wedge(@river, @afloat, at)
+  @afloat[at].motion = :loosening(loosening_ticks, not is_wrong)
+  if not is_wrong { return :gave }
+
+  @water = flood.after_wrong_pry(@water)
+  :wrong
 }
 
 // Counts down the logs that have been pried. Returns how many logs let go.
@@ -224,15 +253,19 @@ fn Drive.loosen(edit self) -> Int {
   for at in 0..@afloat.size {
     invariant has_pried_log(old @afloat) or @afloat == old @afloat
 
-    :loosening(ticks) = @afloat[at].motion else continue
-    if ticks > 1 { @afloat[at].motion = :loosening(ticks - 1) } else { released += @let_go(at) }
+    :loosening(ticks, lets_out_water) = @afloat[at].motion else continue
+    if ticks > 1 {
+      @afloat[at].motion = :loosening(ticks - 1, lets_out_water)
+    } else {
+      released += @let_go(at, lets_out_water)
+    }
   }
 
   released
 }
 
 // Lifts a log off the ground, along with all that it alone was holding. Returns how many go.
-fn Drive.let_go(edit self, key: Size) -> Int {
+fn Drive.let_go(edit self, key: Size, lets_out_water: Bool) -> Int {
   require key < @afloat.size
   claim @afloat.size == (old @afloat).size
 
@@ -249,11 +282,12 @@ fn Drive.let_go(edit self, key: Size) -> Int {
   }
 
   claim if pile.is_wedged(@river, old @afloat, key) { @afloat[key].is_running() }
+  claim lets_out_water or @water == old @water
 
   proof pile.nothing_else_holds_a_wedged_log(@river, @afloat, key)
   is_going = pile.held_only_by(@river, @afloat, key)
   released = is_going.count(goes => goes)
-  if released > 0 {
+  if lets_out_water and released > 0 {
     @water = flood.after_release(@water, released, pile.held(@river, @afloat).count(is_on => is_on))
   }
 

@@ -28,7 +28,10 @@ pub fn after_release(level: Level, released: Size, held: Size) -> Level {
   level - level * released / held
 }
 
+pub fn after_wrong_pry(level: Level) -> Level { min(level + crest / 2, crest) }
+
 expect next_level(0, 0) == 0 and next_level(100, 0) < 100
 expect 100 < next_level(100, 1) < next_level(100, 20)
 expect next_level(crest - 1, 50) == crest
 expect after_release(900, 10, 30) == 600
+expect after_wrong_pry(200) == 700 and after_wrong_pry(700) == crest

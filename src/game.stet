@@ -17,6 +17,9 @@ const round_ticks = 3 * 60 * ticks_per_second
 
 const tests_per_round = 3
 
+// How long a wrong pry leaves the peavey stuck.
+const stuck_ticks = 8 * ticks_per_second
+
 const notice_ticks = 50
 
 // What has just happened, for the view to put into words.
@@ -30,6 +33,8 @@ pub type Notice =
   | already_free
   | pinned
   | gave
+  | wrong_pry
+  | peavey_stuck
   | freed_one
   | hauled(logs: Int)
   | tested(id: Int, pile.Reading)
@@ -43,6 +48,9 @@ pub type Game {
   pub readonly tested: List<Int> = [],
   // This is none in the drive, which doesn't count tests.
   pub readonly tests_left: Size?,
+  pub readonly wrong_pries: Int = 0,
+  // The tick from which the peavey is free.
+  stuck_until: Int = 0,
   // The latest notice, and the tick when it was given.
   told: (Notice, Int)? = none,
 }
@@ -51,6 +59,12 @@ pub type Game {
   // That holds after a late hop too, since the logs in its picture are this drive's.
   claim every seen in @driver.glimpses {
     every log in seen.logs { @drive.has_launched(log) }
+  }
+  // The peavey is never more than eight seconds from being free.
+  claim @stuck_until <= @ticks + 8 * ticks_per_second
+  // The drive has none of the ice jams' limits.
+  claim if @drive.mode is :drive {
+    @tests_left is none and @wrong_pries == 0 and @stuck_until <= @ticks
   }
 
 pub fn Game.new(take drive: Drive, start: Cell) -> Game {
@@ -188,12 +202,44 @@ pub fn Game.notice(self) -> Notice? {
   if @ticks - told_at < notice_ticks { notice } else { none }
 }
 
+// This is 0 if the peavey is free.
+pub fn Game.seconds_stuck(self) -> Int { max(@stuck_until - @ticks, 0).ceil_div(ticks_per_second) }
+
 // Prying takes the driver's whole weight, so it's done from the log itself.
 pub fn Game.pry(edit self) {
+  // A stuck peavey does nothing but say so.
+  claim if old @stuck_until > @ticks {
+    @notice() == :peavey_stuck and identical(self, Game { ..old self, told: @told })
+  }
+
+  // Prying a key log is never wrong. With a free peavey it works, whatever has been spent.
+  claim if @driver.underfoot(old @drive.afloat) is some(at)
+      and pile.read_strain(@drive.river, old @drive.afloat, at) is :key(_) {
+    @wrong_pries == old @wrong_pries
+      and @stuck_until == old @stuck_until
+      and @drive.water == old @drive.water
+      and (@stuck_until > @ticks or @drive.afloat[at].motion is :loosening(_, _))
+  }
+
+  // Only a wrong pry sticks the peavey.
+  claim if @notice() == :wrong_pry and @driver.can_act() {
+    @wrong_pries == old @wrong_pries + 1 and @seconds_stuck() == 8
+  } else {
+    @wrong_pries == old @wrong_pries and @stuck_until == old @stuck_until
+  }
+
+  if @ticks < @stuck_until { return @tell(:peavey_stuck) }
   if not @driver.can_act() { return }
   at = @driver.underfoot(@drive.afloat) else return @tell(:no_log_underfoot)
-  @tell(match @drive.pry(at) {
+  outcome = @drive.pry(at)
+  if outcome is :wrong {
+    @wrong_pries += 1
+    @stuck_until = @ticks + stuck_ticks
+  }
+
+  @tell(match outcome {
     :gave => :gave
+    :wrong => :wrong_pry
     :pinned => :pinned
     :already_free => :already_free
   })

@@ -323,3 +323,114 @@ test "a round has three tests, and a loose log or one that's been tested is free
   game.pry()
   expect game.notice() == :gave
 }
+
+// A is the key. B alone holds G, and both hold D and F.
+const two_wedges = """
+  #============#
+  #.EEE.FFF....#
+  #.CCC.DDDGGG.#
+  #..AAAA.BBB..#
+  #..o*....*.o.#
+  """
+
+fn Game.running_letters(self) -> Text { letters(@drive.afloat.filter(log => log.is_running())) }
+
+test "a wrong pry adds half the gauge, lets none out, and sticks the peavey for eight seconds" {
+  var game = round_in(two_wedges, 8, 3)
+  game.run(120)
+  expect game.drive.water == 200
+  game.pry()
+  expect game.notice() == :wrong_pry and game.drive.water == 700 and game.seconds_stuck() == 8
+
+  game.hop(:left)
+  game.run(14)
+  expect game.running_letters() == ""
+  game.tick()
+  expect game.running_letters() == "BG" and game.drive.water == 725
+
+  game.run(55)
+  game.pry()
+  expect game.notice() == :peavey_stuck and game.drive.afloat[0].motion == :floating
+  game.test_strain()
+  expect game.notice() == :tested(0, :key(4))
+  game.shove(:left)
+  expect game.notice() == :too_heavy
+  game.run(9)
+  expect game.seconds_stuck() == 1
+  game.tick()
+
+  var idle = copy game
+  game.pry()
+  expect game.notice() == :gave and game.wrong_pries == 1
+
+  idle.run(99)
+  expect idle.drive.water < 1000
+  idle.tick()
+  expect idle.ticks == 300 and idle.drive.water == 1000
+}
+
+test "in the drive, a lesser wedge can be pried at no cost" {
+  var game = game_in(with_run_out(two_wedges), 8, 3)
+  game.pry()
+  expect game.notice() == :gave and game.drive.water == 0 and game.seconds_stuck() == 0
+}
+
+test "Space that's held down on the key isn't wrong, and the water drops as in the drive" {
+  var game = round_in(two_wedges, 4, 3)
+  game.run(196)
+  for _ in 0..15 {
+    game.pry()
+    game.tick()
+  }
+
+  // Three logs of seven let out 150 of 350, and then it rises for a tick.
+  game.pry()
+  expect game.running_letters() == "ACE" and game.drive.water == 201 and game.wrong_pries == 0
+}
+
+test "Space isn't wrong on a pinned log, a loose one, a stranded one, or either of two that tie" {
+  picture = """
+    #============#
+    #..CCCC......#
+    #AAA..BBB.EEE#
+    #.*....*...*.#
+    #..DDD.......#
+    """
+  (x, y, notice) = each(
+    (3, 1, Notice.pinned),
+    (3, 4, Notice.already_free),
+    (10, 2, Notice.gave),
+    (1, 2, Notice.gave),
+    (6, 2, Notice.gave),
+  )
+
+  var game = round_in(picture, x, y)
+  game.pry()
+  expect game.notice() == notice and game.wrong_pries == 0 and game.drive.water == 0
+}
+
+test "when the first key leaves two jams, the smaller one's key isn't wrong" {
+  var game = round_in(
+    """
+      #============#
+      #JJJ.........#
+      #III.........#
+      #HHH.........#
+      #GGG......NNN#
+      #..DDDD.EEE..#
+      #BBB.AAAA.CCC#
+      #.*.o.*..o.*.#
+      """,
+    8,
+    6,
+  )
+  game.pry()
+  game.hop(:right)
+  game.run(200)
+  logs = game.drive.afloat
+  expect pile.read_strain(game.drive.river, logs, 0) == :key(5)
+  game.test_strain()
+  expect game.notice() == :tested(2, :key(2))
+  game.pry()
+  expect game.notice() == :gave and game.wrong_pries == 0
+}

@@ -356,3 +356,11 @@ pub fn read_strain(river: River, logs: [Timber], at: Size) -> Reading {
 
   if is_wedged(river, logs, at) { :wedged(strain(logs, at)) } else { :pinned(strain(logs, at)) }
 }
+
+// Whether a log is wedged in a jam, and isn't one of that jam's keys.
+pub fn is_lesser_wedge(river: River, logs: [Timber], at: Size) -> Bool {
+  require at < logs.size
+
+  read_strain(river, logs, at) is :wedged(_)
+    and piles(river, logs).any(pile => pile.is_jam() and pile.members.has(at))
+}

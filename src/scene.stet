@@ -173,7 +173,7 @@ fn woods_look(x: Int, y: Int) -> (Str, Style) {
 pub fn draw_logs(edit frame: Frame, camera: Camera, river: River, logs: [Timber], ticks: Int) {
   for log in logs {
     var style = bark(log)
-    if log.motion is :loosening(_) { style.reverse = ticks / 2 % 2 == 0 }
+    if log.motion is :loosening(_, _) { style.reverse = ticks / 2 % 2 == 0 }
     if log.is_running() { style = Style { ..style, color: :numbered(231), bold: true } }
     is_rolling = log.is_running() and (ticks / 2 + log.id) % 2 == 0
     draw_log(edit frame, camera, river, log, style, is_rolling)

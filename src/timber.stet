@@ -9,7 +9,7 @@ pub type Lie = across | along
 
 // A log that's been pried is `loosening` for some ticks. Then it and all that it held are `running`
 // on the water that had backed up, which lifts them over the ground until they're past a row.
-pub type Motion = floating | loosening(ticks: Int) | running(past_row: Int)
+pub type Motion = floating | loosening(ticks: Int, lets_out_water: Bool) | running(past_row: Int)
 
 // `x` and `y` are the cell of its left or upstream end.
 pub data Timber {

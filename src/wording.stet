@@ -63,6 +63,8 @@ pub fn notice(what: Notice) -> Text {
     :already_free => "This one is floating free."
     :pinned => "It won't budge: it's resting on other logs. Look farther downstream."
     :gave => "It's giving way! Run for the bank!"
+    :wrong_pry => "Wrong pry! That isn't the key. The water leaps, and your peavey is stuck."
+    :peavey_stuck => "Your peavey is stuck. You can still hop, shove and test."
     :freed_one => "That log is away, and nothing else goes with it."
     :hauled(count) => "She hauls! {logs(count)} let go at once."
     :tested(_, reading) => strain(reading)

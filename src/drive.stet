@@ -70,7 +70,7 @@ spec fn has_pried_log(logs: [Timber]) -> Bool {
   any log in logs { log.motion is :loosening(_, _) }
 }
 
-spec fn are_apart(logs: [Timber]) -> Bool {
+pub spec fn are_apart(logs: [Timber]) -> Bool {
   every a in 0..logs.size {
     every b in 0..logs.size {
       a == b or (logs[a].id != logs[b].id and not logs[a].overlaps(logs[b]))

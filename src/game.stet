@@ -2,6 +2,7 @@
 import ./drive { Drive, has_id }
 import ./driver { Driver, Glimpse, has_wood_ahead }
 import ./grid { Cell, Direction, Side }
+import ./jam
 import ./pile
 
 pub const ticks_per_second = 10
@@ -80,6 +81,13 @@ pub fn Game.generate(seed: Int) -> Game {
 
   log = drive.afloat.get(drive.afloat.size / 4) else panic("the head start launches some logs")
   start = log.cell(1)
+  Game.new(drive, start)
+}
+
+// A round of the ice jams, counting from 0. The driver starts on the bank.
+pub fn Game.ice_jam(seed: Int, round: Size) -> Game {
+  drive = jam.generate(seed, round)
+  start = jam.viewpoint(drive.river)
   Game.new(drive, start)
 }
 

@@ -75,12 +75,26 @@ pub fn River.generate(edit rng: Rng) -> River {
     river.add_hazards(reach, edit rng)
   }
 
-  for y in [0, river.boom_row()] {
-    edit row = river.rows[y]
-    for x in row.left..=row.right { row.cells[x] = :planks }
+  river.lay_planks()
+  river
+}
+
+// A short stretch above the mill, with no hazards yet. Its straight banks catch nothing.
+pub fn River.stretch(width: Int, boom_row: Size) -> River {
+  left = (map_width - width) / 2
+  var river = River {
+    rows: List.filled(boom_row + 1, Row.new(left, left + width - 1, :devils_teeth)),
   }
 
+  river.lay_planks()
   river
+}
+
+fn River.lay_planks(edit self) {
+  for y in [0, @boom_row()] {
+    edit row = @rows[y]
+    for x in row.left..=row.right { row.cells[x] = :planks }
+  }
 }
 
 // A reach bends or funnels first, and after that it only widens. So a pile behind its hazard hangs
@@ -128,7 +142,7 @@ fn River.add_hazards(edit self, reach: Reach, edit rng: Rng) {
 
 // An island has a row for each of `widths`. It always gets stepping stones to one bank, which is
 // what keeps a log that wedges on it within reach when no timber is drifting by.
-fn River.add_island(edit self, terrain: Terrain, x: Int, y: Int, widths: [Int], side: Side) {
+pub fn River.add_island(edit self, terrain: Terrain, x: Int, y: Int, widths: [Int], side: Side) {
   for offset, width in widths {
     for step in 0..width { @rows[y + offset].cells[x - width / 2 + step] = terrain }
   }

@@ -1,5 +1,6 @@
 // Whole drives, played by a bot that has only the player's moves.
 import random
+import ./bot { route }
 import ./drive { Drive }
 import ./driver { Driver, full_balance }
 import ./game { Game }
@@ -8,26 +9,6 @@ import ./pictures { drive_in, two_rocks }
 import ./pile
 import ./river { River }
 import ./timber { Timber, board_feet }
-
-// The fewest dry hops that take `start` onto `goal`, while the logs keep still.
-fn route(river: River, logs: [Timber], start: Driver, goal: Timber) -> List<Direction>? {
-  var visited = Set.of([start.spot]), queue = Deque<(Driver, List<Direction>)>()
-  queue.push_back((start, []))
-  while queue.pop_front() is some((walker, hops)) {
-    if goal.covers(walker.spot.cell) { return hops }
-    for direction in Direction.all {
-      aimed = walker.aim(river, logs, direction) else continue
-      if visited.has(aimed) { continue }
-      visited.add(aimed)
-
-      var next = copy walker
-      expect next.hop(river, logs, direction) == :landed and next.spot == aimed
-      queue.push_back((next, hops + [direction]))
-    }
-  }
-
-  none
-}
 
 fn wait(edit game: Game, ticks: Int) {
   for _ in 0..ticks { game.tick() }
@@ -55,7 +36,7 @@ fn expect_keys_within_reach(game: Game) {
     key = logs[at]
     for side in Side.all {
       start = Driver.new(river, logs, Cell { x: river.rows[key.y].shore(side), y: key.y })
-      expect route(river, logs, start, key) is not none
+      expect route(river, logs, start, cell => key.covers(cell)) is not none
     }
   }
 }
@@ -128,7 +109,8 @@ fn play(edit game: Game, delay: Int) -> Int {
 
     // It may still be swimming, or out on a log with nothing near.
     if not game.driver.can_act() { continue }
-    hops = route(game.drive.river, game.drive.afloat, game.driver, key) else continue
+    hops = route(game.drive.river, game.drive.afloat, game.driver, cell => key.covers(cell))
+      else continue
     for hop in hops { game.hop(hop) }
     if game.is_over() { break }
     game.pry()
@@ -189,9 +171,7 @@ fn ground_within_reach(river: River) -> Set<Cell> {
   reached
 }
 
-// A key log is always aground, so this covers the jams that no bot happens to meet.
-test "wherever a log could run aground, it's a step from ground that can be reached" (seed: u32) {
-  river = Drive.generate(seed).river
+fn expect_no_wedge_out_of_reach(river: River) {
   reached = ground_within_reach(river)
   for y in 1..river.boom_row() {
     for x in river.rows[y].left..=river.rows[y].right {
@@ -203,6 +183,15 @@ test "wherever a log could run aground, it's a step from ground that can be reac
         reached.has(from) and Driver.new(river, [], from).aim(river, [log], direction)?.cell == foot
       })
     }
+  }
+}
+
+// A key log is always aground, so this covers the jams that no bot happens to meet.
+test "wherever a log could run aground, it's a step from ground that can be reached" (seed: u32) {
+  set_time_limit(120s)
+  expect_no_wedge_out_of_reach(Drive.generate(seed).river)
+  for round in 0..5 {
+    expect_no_wedge_out_of_reach(Game.ice_jam(seed, round).drive.river)
   }
 }
 
@@ -243,6 +232,9 @@ test "whatever keys are pressed, a dry driver has something to stand on" (seed: 
   var on_a_jam = Game.new(drive_in(two_rocks), Cell { x: 8, y: 6 })
   mash(edit on_a_river, seed, 1000)
   mash(edit on_a_jam, seed, 300)
+
+  var in_a_round = Game.ice_jam(seed, seed % 5)
+  mash(edit in_a_round, seed, 1000)
 }
 
 // Takes a few hops that all land in the picture that's on the screen now, while the river goes on
@@ -287,4 +279,53 @@ test "the drive plays as it always has" {
   }
 
   expect outcomes == [(2829, 11190, 2930, 10), (2155, 9920, 4200, 5), (2389, 10710, 3410, 8)]
+}
+
+test "a driver who pries only keys brings in a whole round, dry" (seed: u32) {
+  set_time_limit(120s)
+  var game = Game.ice_jam(seed, seed % 5)
+  expect_keys_within_reach(game)
+  bot.clear_round(edit game)
+  expect game.drive.delivered == game.drive.cut
+  expect game.driver.dunkings == 0 and game.wrong_pries == 0
+}
+
+fn lesser_wedges(drive: Drive) -> List<Timber> {
+  var wedges = List<Timber>()
+  for at, log in drive.afloat {
+    if pile.read_strain(drive.river, drive.afloat, at) is :wedged(strain) and strain > 0 {
+      wedges.push(log)
+    }
+  }
+
+  wedges
+}
+
+test "a driver who first makes every wrong pry can still clear the round, dry" (seed: u32) {
+  set_time_limit(120s)
+  var game = Game.ice_jam(seed, seed % 5), rng = random.new(seed)
+  while not game.is_over() and rng.choice(lesser_wedges(game.drive)) is some(log) {
+    bot.pry_and_run(edit game, log)
+    expect_keys_within_reach(game)
+    expect_sound(game)
+  }
+
+  bot.clear_round(edit game)
+  expect game.wrong_pries > 0 and game.drive.is_finished() and game.driver.dunkings == 0
+}
+
+test "left alone, a round's jam stands until the flood has taken it apart" {
+  var game = Game.ice_jam(7, each(0..5))
+  start = copy game.drive.afloat
+  wait(edit game, 599)
+  expect game.drive.afloat == start and game.drive.lost == 0
+  game.tick()
+  expect game.drive.lost > 0
+
+  while not game.is_over() { game.tick() }
+  left = game.drive.afloat
+  expect game.ticks == 1800 and game.drive.delivered == 0 and game.wrong_pries == 0
+  expect left.all(log => start.has(log))
+  expect not pile.piles(game.drive.river, left).any(found => found.is_jam())
+  expect_sound(game)
 }

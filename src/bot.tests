@@ -7,7 +7,12 @@ import ./river { River }
 import ./timber { Timber }
 
 // The fewest dry hops that take `start` to a goal, while the logs keep still.
-pub fn route(river: River, logs: [Timber], start: Driver, is_goal: fn(Cell) -> Bool) -> List<Direction>? {
+pub fn route(
+  river: River,
+  logs: [Timber],
+  start: Driver,
+  is_goal: fn(Cell) -> Bool,
+) -> List<Direction>? {
   var visited = Set.of([start.spot]), queue = Deque<(Driver, List<Direction>)>()
   queue.push_back((start, []))
   while queue.pop_front() is some((walker, hops)) {
@@ -25,7 +30,6 @@ pub fn route(river: River, logs: [Timber], start: Driver, is_goal: fn(Cell) -> B
 
   none
 }
-
 
 // Makes five hops a second toward a goal, while the river goes on. With no way there yet, it keeps
 // its feet by any hop that lands. It gives up after ten seconds.

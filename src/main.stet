@@ -42,7 +42,7 @@ fn main() -> u8 {
     return io.report(1, "logdrive: can't use the terminal: {e}")
   }
 
-  Console.print(wording.score(app.river_number, app.game))
+  Console.print(wording.parting_score(app))
   match ending {
     :quit => 0
     :interrupted => 130  // as a shell reports Ctrl-C

@@ -27,7 +27,11 @@ pub fn show(edit app: App) {
   }
 
   draw(app.game)
-  if app.game.is_over() { tally(edit app) } else if app.is_paused { instructions(edit app) }
+  if app.game.is_over() {
+    if app.to_come.is_empty() { tally(edit app) } else { round_panel(edit app) }
+  } else if app.is_paused {
+    instructions(edit app)
+  }
 }
 
 fn is_pause_pressed() -> Bool {
@@ -45,10 +49,18 @@ fn instructions(edit app: App) {
   })
 }
 
+fn round_panel(edit app: App) {
+  ui.dialog("round", "{wording.round_title(app)} is over", width: :fixed(56), () => {
+    ui.text(wording.round_panel(app.game))
+    if ui.is_pressed(:enter) { app.start_next_round() }
+    if ui.is_pressed(:char('q')) { ui.quit() }
+  })
+}
+
 // None of its keys is used in play, so one that's still held down can't dismiss it.
 fn tally(edit app: App) {
   ui.dialog("tally", "The mill's tally: river {app.river_number}", width: :fixed(56), () => {
-    ui.text(wording.tally(app.game))
+    ui.text(wording.tally(app))
     if ui.is_pressed(:char('n')) { app.start_next_river() }
     if ui.is_pressed(:char('r')) { app.start_again() }
     if ui.is_pressed(:char('q')) { ui.quit() }

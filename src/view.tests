@@ -1,5 +1,6 @@
 // A Session runs the view with no terminal.
 import random
+import ./bot
 import ./drive { Drive }
 import ./grid { Cell, Side }
 import ./pictures { drive_in, letters, two_rocks, with_run_out }
@@ -373,7 +374,8 @@ test "the tally and the score tell timber that's delivered from what's lost or l
   expect text.contains("Delivered               180 board feet")
   expect text.contains("Lost to floods          430 board feet")
   expect text.contains("Left on the river       250 board feet")
-  expect wording.score(1, game) == "River 1: you delivered 180 of 860 board feet."
+  expect wording.parting_score(App { river_number: 1, game, is_paused: false })
+    == "River 1: you delivered 180 of 860 board feet."
 }
 
 test "a rock still shows when a freed log has come to rest on top of it" {
@@ -429,4 +431,72 @@ test "with no tests left, t shows nothing new, but still lights up for a log tha
   expect again.text().contains("It creaks under 1 log,")
   shown = tiles_on(again, Cell { x: 3, y: 5 })
   expect shown.get(Cell { x: 4, y: 2 }) is some(tile) and tile.style.underline
+}
+
+// The screen's text, with each run of spaces cut down to one.
+fn squeezed(text: Str) -> Text { text.words().list().join(" ") }
+
+test "a round's panel waits for Enter, and the next round starts afresh" {
+  var app = App.new(7, :ice_jams), session = ui.Session.new(each((60, 20), (80, 24)))
+  _ = second_after("\r", edit session, edit app)
+  start = copy app.game.drive
+  lesser = start.afloat.first_where(log => pile.is_lesser_wedge(start.river, start.afloat, log.id))
+  bot.pry_and_run(edit app.game, lesser else panic("a jam has two wedges"))
+  while not app.game.is_over() { app.game.tick() }
+
+  drive = copy app.game.drive
+  left = drive.afloat.sum(log => timber.board_feet(log.length))
+  text = squeezed(second_after(" nrp", edit session, edit app))
+  expect text.contains("Round 1 of 5 is over") and text.contains("Wrong pries 1")
+  expect text.contains("Delivered {drive.delivered.with_commas()} board feet")
+  expect text.contains("Lost to floods {drive.lost.with_commas()} board feet")
+  expect text.contains("Left on the river {left.with_commas()} board feet")
+
+  session.send_keys("\r\r")
+  _ = render_app(edit session, edit app)
+  game = app.game
+  expect app.round_number() == 2 and game.drive.afloat == Game.ice_jam(7, 1).drive.afloat
+  expect game.drive.water == 0 and game.tests_left == 3 and game.seconds_stuck() == 0
+}
+
+test "five cleared rounds end in a full tally, and n and r stay with the ice jams" {
+  var app = App.new(7, :ice_jams), session = ui.Session.new((60, 20)), delivered = 0
+  cuts = app.rounds().map(game => game.drive.afloat.sum(log => timber.board_feet(log.length)))
+  all_timber = cuts.sum().with_commas()
+  expect wording.parting_score(app)
+    == "River 7, ice jams: you delivered 0 of {all_timber} board feet."
+  for cut in cuts {
+    _ = second_after("\r", edit session, edit app)
+    expect wording.parting_score(app).contains(" {delivered.with_commas()} of {all_timber} ")
+    bot.clear_round(edit app.game)
+    delivered += cut
+    expect wording.parting_score(app).contains(" {delivered.with_commas()} of {all_timber} ")
+  }
+
+  text = squeezed(second_after("\r", edit session, edit app))
+  for at, cut in cuts {
+    expect text.contains("Round {at + 1} {cut.with_commas()} 0 0 0")
+  }
+
+  expect text.contains("Total {all_timber} 0 0 0") and text.contains("r this one again")
+
+  (key, river_number) = each(("r", 7), ("n", 8))
+  _ = second_after(key, edit session, edit app)
+  expect app.round_number() == 1 and app.round_count() == 5 and app.game.ticks == 10
+  expect app.game.drive.afloat == Game.ice_jam(river_number, 0).drive.afloat
+}
+
+test "quitting partway through a round counts what it has delivered so far" {
+  var app = App.new(7, :ice_jams)
+  bot.clear_round(edit app.game)
+  first = app.game.drive.cut
+  app.start_next_round()
+  logs = copy app.game.drive.afloat
+  key = pile.piles(app.game.drive.river, logs)[0].key_logs(logs)[0]
+  bot.pry_and_run(edit app.game, logs[key])
+  for _ in 0..200 { app.game.tick() }
+
+  so_far = app.game.drive.delivered
+  expect 0 < so_far < app.game.drive.cut
+  expect wording.parting_score(app).contains(" {(first + so_far).with_commas()} of ")
 }

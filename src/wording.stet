@@ -1,6 +1,8 @@
 // What the game says. Each line fits in 80 columns.
+import ./app { App }
 import ./game { Game, Notice }
 import ./pile { Reading }
+import ./score { Score }
 
 pub const instructions = """
   The ice is out. Bring the winter's timber down to the mill before
@@ -29,12 +31,11 @@ table verdict(percent_delivered: Int) -> Str {
   else    => "The saws stand idle."
 }
 
-pub fn tally(game: Game) -> Text {
-  drive = game.drive
+fn timber_lines(score: Score) -> Text {
   rows = [
-    ("Delivered", drive.delivered),
-    ("Lost to floods", drive.lost),
-    ("Left on the river", drive.cut - drive.delivered - drive.lost),
+    ("Delivered", score.delivered),
+    ("Lost to floods", score.lost),
+    ("Left on the river", score.left()),
   ]
 
   var text = ""
@@ -42,14 +43,51 @@ pub fn tally(game: Game) -> Text {
     text.add("{title.pad_end(20)}{feet.with_commas().pad_start(7)} board feet\n")
   }
 
-  text.add("{"Dunkings".pad_end(20)}{"{game.driver.dunkings}".pad_start(7)}\n\n")
-  text.add(verdict(if drive.cut == 0 { 100 } else { 100 * drive.delivered / drive.cut }))
+  text
+}
+
+fn count_line(title: Str, count: Int) -> Text { "{title.pad_end(20)}{"{count}".pad_start(7)}\n" }
+
+pub fn round_title(app: App) -> Text { "Round {app.round_number()} of {app.round_count()}" }
+
+pub fn round_panel(game: Game) -> Text {
+  score = Score.of([game])
+  timber_lines(score)
+    + count_line("Wrong pries", score.wrong_pries)
+    + "\nEnter next round     q quit"
+}
+
+fn round_table(rounds: [Game]) -> Text {
+  var text = "Board feet  Delivered    Lost    Left  Wrong pries\n"
+  for at, game in rounds { text.add(round_line("Round {at + 1}", Score.of([game]))) }
+  text + round_line("Total", Score.of(rounds)) + "\n"
+}
+
+fn round_line(title: Str, score: Score) -> Text {
+  feet = [score.delivered, score.lost, score.left()].map(each => each.with_commas().pad_start(8))
+  "{title.pad_end(13)}{feet.join("")}{"{score.wrong_pries}".pad_start(13)}\n"
+}
+
+pub fn tally(app: App) -> Text {
+  rounds = app.rounds()
+  total = Score.of(rounds)
+  var text = match app.mode() {
+    :drive => timber_lines(total)
+    :ice_jams => round_table(rounds)
+  }
+
+  text.add(count_line("Dunkings", total.dunkings) + "\n")
+  text.add(verdict(if total.cut == 0 { 100 } else { 100 * total.delivered / total.cut }))
   text + "\n\nn next river     r this one again     q quit"
 }
 
-pub fn score(river_number: u32, game: Game) -> Text {
-  feet = "{game.drive.delivered.with_commas()} of {game.drive.cut.with_commas()} board feet"
-  "River {river_number}: you delivered {feet}."
+pub fn parting_score(app: App) -> Text {
+  total = Score.of(app.rounds())
+  feet = "{total.delivered.with_commas()} of {total.cut.with_commas()} board feet"
+  match app.mode() {
+    :drive => "River {app.river_number}: you delivered {feet}."
+    :ice_jams => "River {app.river_number}, ice jams: you delivered {feet}."
+  }
 }
 
 pub fn notice(what: Notice) -> Text {

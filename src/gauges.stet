@@ -1,5 +1,6 @@
 // What's around the river: the status line, the map at the side and the line of news.
 import extra/tui { Color, Frame, Run, Style }
+import ./app { App }
 import ./driver { full_balance }
 import ./flood { crest }
 import ./game { Game }
@@ -46,6 +47,24 @@ pub fn status(game: Game) -> List<Run> {
   }
 
   runs.push(Run { text: " {drive.river.rows[game.driver.spot.cell.y].reach.title}" })
+  runs
+}
+
+// The second status line, which only the ice jams have.
+pub fn round_status(app: App) -> List<Run> {
+  var runs: List<Run> = [
+    Run { text: " {wording.round_title(app)}".pad_end(22), style: Style { bold: true } },
+  ]
+  if app.game.tests_left is some(left) {
+    runs.push(Run { text: "Tests left ", style: dim })
+    runs.push(Run { text: "{left}".pad_end(6) })
+  }
+
+  seconds = app.game.seconds_stuck()
+  if seconds > 0 {
+    runs.push(Run { text: " Peavey stuck {seconds}s ", style: alarm })
+  }
+
   runs
 }
 

@@ -11,7 +11,8 @@ pub data Tile { text: Text, style: Style }
 // The cells that are wholly in view, given that the driver is at `driver`.
 pub fn tiles_on(frame: Frame, driver: Cell) -> Map<Cell, Tile> {
   width = if frame.columns >= 115 { 3 } else { 2 }
-  rows = frame.runs()[1..frame.rows - 2].map(runs => {
+  status_lines = if frame.text().contains("Round ") { 2 } else { 1 }
+  rows = frame.runs()[status_lines..frame.rows - 2].map(runs => {
     cut_into_tiles(runs, width, (frame.columns - map_columns) / width)
   })
 

@@ -26,7 +26,7 @@ pub fn show(edit app: App) {
     if ui.is_pressed(:char('q')) { ui.quit() }
   }
 
-  draw(app.game)
+  draw(app)
   if app.game.is_over() {
     if app.to_come.is_empty() { tally(edit app) } else { round_panel(edit app) }
   } else if app.is_paused {
@@ -81,9 +81,14 @@ fn play(edit game: Game) {
   if ui.is_pressed(:char(' ')) { game.pry() }
 }
 
-fn draw(game: Game) {
+fn draw(app: App) {
+  game = app.game
   piles = pile.piles(game.drive.river, game.drive.afloat)
   ui.canvas(height: :fixed(1), (edit frame) => frame.put_row(0, 0, gauges.status(game)))
+  if app.mode() is :ice_jams {
+    ui.canvas(height: :fixed(1), (edit frame) => frame.put_row(0, 0, gauges.round_status(app)))
+  }
+
   ui.row(height: :fill, () => {
     ui.canvas((edit frame) => draw_scene(edit frame, game, piles))
     ui.canvas(

@@ -500,3 +500,36 @@ test "quitting partway through a round counts what it has delivered so far" {
   expect 0 < so_far < app.game.drive.cut
   expect wording.parting_score(app).contains(" {(first + so_far).with_commas()} of ")
 }
+
+test "a round opens on the bank, with the whole jam and what holds it in view" (seed: u32) {
+  set_time_limit(120s)
+  var game = Game.ice_jam(seed, seed % 5), session = ui.Session.new((80, 24))
+  start = game.driver.spot.cell
+  expect game.drive.river.terrain(start.x, start.y) == :bank
+  shown = tiles_on(render(edit session, edit game), start)
+  for log in game.drive.afloat {
+    for offset in 0..log.length {
+      expect shown.has(log.cell(offset)) and shown.has(log.cell(offset).toward(:down, 1))
+    }
+  }
+
+  for size in screen_sizes { expect_true_picture(game, size) }
+}
+
+test "the ice jams show the round, the tests left and a stuck peavey, beside the other gauges" {
+  var app = App.new(7, :ice_jams), session = ui.Session.new((80, 24))
+  session.send_keys("\r")
+  opening = squeezed(render_app(edit session, edit app).text())
+  expect opening.contains("Delivered 0 ft Water ░░░░░░░░░░ Time 3:00 Safe")
+  expect opening.contains("Round 1 of 5 Tests left 3") and opening.contains("JAM of 10 logs")
+
+  app.game = Game.new(drive_in(two_rocks, :ice_jams), Cell { x: 8, y: 6 })
+  text = second_after("t jll", edit session, edit app)
+  expect squeezed(text).contains("Tests left 2 Peavey stuck 7s") and text.contains("Wrong pry!")
+  for seconds in reverse 1..7 {
+    later = second_after(" ", edit session, edit app)
+    expect later.contains("Peavey stuck {seconds}s")
+  }
+
+  expect not second_after("", edit session, edit app).contains("Peavey stuck")
+}

@@ -11,6 +11,8 @@ pub data App {
   game: Game,
   to_come: List<Game> = [],
   is_paused: Bool,
+  // This is false until the opening instructions have been put away.
+  has_begun: Bool = true,
 }
 
 // The first round waits behind the instructions.
@@ -21,7 +23,7 @@ pub fn App.new(river_number: u32, mode: Mode = :drive) -> App {
   }
 
   game = to_come.remove(0)
-  App { river_number, game, to_come, is_paused: true }
+  App { river_number, game, to_come, is_paused: true, has_begun: false }
 }
 
 pub fn App.mode(self) -> Mode { @game.drive.mode }
@@ -32,6 +34,17 @@ pub fn App.rounds(self) -> List<Game> { @played + [@game] + @to_come }
 pub fn App.round_number(self) -> Int { @played.size + 1 }
 
 pub fn App.round_count(self) -> Int { @round_number() + @to_come.size }
+
+pub fn App.switch_mode(edit self) {
+  require not @has_begun
+
+  self = App.new(@river_number, if @mode() is :drive { :ice_jams } else { :drive })
+}
+
+pub fn App.resume(edit self) {
+  @is_paused = false
+  @has_begun = true
+}
 
 pub fn App.start_next_round(edit self) {
   require not @to_come.is_empty()
@@ -46,7 +59,7 @@ pub fn App.start_next_round(edit self) {
 
 pub fn App.start_again(edit self) {
   self = App.new(@river_number, @mode())
-  @is_paused = false
+  @resume()
 }
 
 pub fn App.start_next_river(edit self) {

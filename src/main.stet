@@ -1,4 +1,4 @@
-// logdrive [--river N]
+// logdrive [--jams] [--river N]
 //
 // Spring Log Drive: bring a winter's timber down the river to the mill.
 import cli
@@ -12,6 +12,7 @@ import ./wording
 
 // Bring a winter's timber down the river to the mill.
 data Options {
+  jams: Bool,   // play the ice jams: five rounds of finding the key log
   river: u32?,  // drive this river again, instead of a new one
 }
 
@@ -37,7 +38,8 @@ fn run_on_screen(edit app: App) -> ui.Ending {
 
 fn main() -> u8 {
   options = cli.read<Options>("logdrive") catch e { return cli.report(e) }
-  var app = App.new(options.river else u32(Random.below(100_000)))
+  river_number = options.river else u32(Random.below(100_000))
+  var app = App.new(river_number, if options.jams { :ice_jams } else { :drive })
   ending = run_on_screen(edit app) catch e {
     return io.report(1, "logdrive: can't use the terminal: {e}")
   }

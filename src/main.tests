@@ -2,6 +2,7 @@
 import sockets { FakeSignals }
 import system { FakeEnv, FakeLog, FakeStdin, FakeStdout }
 import unix { FakeTerminal }
+import ./jam
 
 with Env = FakeEnv { vars: Map(), arguments: ["--river", "7"] },
   Log = FakeLog.new(),
@@ -35,4 +36,28 @@ test "the terminal is put back after SIGTERM" {
 test "it says so if there's no terminal" {
   Terminal.attached = false
   expect main() == 1 and Log.lines.any(line => line.contains("can't use the terminal"))
+}
+
+test "quitting the drive prints what it always has" {
+  run_as_written()
+  Env.arguments = ["--river", "2"]
+  Stdin.after(1s, each("q", "iiq"))
+  expect main() == 0 and Stdout.out.contains("River 2: you delivered 0 of 14,120 board feet.")
+}
+
+test "--jams or i opens the ice jams, and quitting counts all five rounds" {
+  run_as_written()
+  has_option = each(true, false)
+  if has_option { Env.arguments = ["--jams", "--river", "7"] }
+  Stdin.after(1s, if has_option { "q" } else { "iq" })
+  feet = [0, 1, 2, 3, 4].sum(round => jam.generate(7, round).cut).with_commas()
+  expect main() == 0
+  expect Stdout.out.contains("River 7, ice jams: you delivered 0 of {feet} board feet.")
+}
+
+test "--jams needs no river" {
+  run_as_written()
+  Env.arguments = ["--jams"]
+  Stdin.after(1s, "q")
+  expect main() == 0 and Stdout.out.contains("Ice Jams: river ")
 }

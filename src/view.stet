@@ -39,11 +39,11 @@ fn is_pause_pressed() -> Bool {
 }
 
 fn instructions(edit app: App) {
-  ui.dialog("instructions", "Spring Log Drive: river {app.river_number}", width: :fixed(72), () => {
-    ui.text(wording.instructions)
-    if ui.is_pressed(:enter) or ui.is_pressed(:char(' ')) or is_pause_pressed() {
-      app.is_paused = false
-    }
+  title = "{wording.mode_title(app.mode())}: river {app.river_number}"
+  ui.dialog("instructions", title, width: :fixed(60), () => {
+    ui.text(wording.instructions(app))
+    if not app.has_begun and ui.is_pressed(:char('i')) { app.switch_mode() }
+    if ui.is_pressed(:enter) or ui.is_pressed(:char(' ')) or is_pause_pressed() { app.resume() }
 
     if ui.is_pressed(:char('q')) { ui.quit() }
   })

@@ -3,6 +3,7 @@ import random
 import ./bot
 import ./drive { Drive }
 import ./grid { Cell, Side }
+import ./mode { Mode }
 import ./pictures { drive_in, letters, two_rocks, with_run_out }
 import ./tiles { Tile, tiles_on }
 import ./timber { Timber }
@@ -532,4 +533,28 @@ test "the ice jams show the round, the tests left and a stuck peavey, beside the
   }
 
   expect not second_after("", edit session, edit app).contains("Peavey stuck")
+}
+
+test "i switches between the drive and the ice jams, but only before play has begun" {
+  var app = App.new(7), session = ui.Session.new((80, 24))
+  expect second_after("i", edit session, edit app).contains("Ice Jams: river 7")
+  expect second_after("i", edit session, edit app).contains("Spring Log Drive: river 7")
+  expect app.game.drive.afloat == Game.generate(7).drive.afloat
+
+  // Not even a tick goes by before this pause.
+  text = second_after("i\rpi", edit session, edit app)
+  expect text.contains("Ice Jams: river 7") and not text.contains("i the drive")
+  expect app.game.drive.afloat == App.new(7, :ice_jams).game.drive.afloat
+}
+
+test "both sets of instructions show every line whole, from 60 by 20 up" {
+  (mode, keys) = each(
+    (Mode.drive, "Enter drive on i ice jams p pause q quit"),
+    (Mode.ice_jams, "Enter start i the drive p pause q quit"),
+  )
+
+  var app = App.new(7, mode), session = ui.Session.new((each(60, 61, 72, 80, 160), each(20, 24)))
+  text = render_app(edit session, edit app).text()
+  expect squeezed(text).contains(keys)
+  for line in wording.instructions(app).lines() { expect text.contains(line) }
 }

@@ -1,27 +1,67 @@
 // What the game says. Each line fits in 80 columns.
 import ./app { App }
 import ./game { Game, Notice }
+import ./mode { Mode }
 import ./pile { Reading }
 import ./score { Score }
 
-pub const instructions = """
-  The ice is out. Bring the winter's timber down to the mill before
-  the high water ends. Your score is the board feet delivered.
+pub table mode_title(mode: Mode) -> Str {
+  :drive    => "Spring Log Drive"
+  :ice_jams => "Ice Jams"
+}
 
-  Arrows, hjkl  Hop to the nearest footing, over two cells of water
-                at most. On the bank, up and down follow the shore.
+// With their last line, the instructions have to fit in 56 columns and 18 rows, which is all that a
+// dialog has on a 60 by 20 screen.
+const drive_instructions = """
+  The ice is out. Bring the winter's timber down to the
+  mill before the high water ends. Your score is the board
+  feet delivered.
+
+  Arrows, hjkl  Hop, over two cells of water at most. On
+                the bank, up and down follow the shore.
   z  x          Shove left or right with your pole.
   t             Test the log under you for strain.
   Space         Pry the log under you.
 
-  The big red pines wedge on rocks and sand, and others stack up
-  behind them. The strain runs downstream, from log to log, and the
-  one that bears the most is the key. Pry it before the water tops
-  the banks, and then run: a tumbling log throws you if you stand
-  still. Stepping stones lead out to every rock and bar.
-
-  Enter drive on     p pause     q quit
+  The big red pines wedge on rocks and sand, and others
+  stack up behind. The strain runs downstream, from log to
+  log, and the one that bears the most is the key. Pry it
+  before the water tops the banks, and then run: a
+  tumbling log throws you if you stand still. Stepping
+  stones lead out to every rock and bar.
   """
+
+const ice_jam_instructions = """
+  Five jams stand above the mill, and you have three
+  minutes for each. The water floods after one. Your score
+  is the board feet delivered.
+
+  Arrows, hjkl  Hop, over two cells of water at most.
+  z  x          Shove left or right with your pole.
+  t             Test the log under you, 3 times a round.
+  Space         Pry the log under you with your peavey.
+
+  Read the pile. A log rests on what's directly below it,
+  and the key is the wedged log that the most others press
+  on. Pry it, and then run: a tumbling log throws you if
+  you stand still. Prying another of the jam's wedged logs
+  adds half the gauge to the water, and sticks your peavey
+  for eight seconds.
+  """
+
+pub fn instructions(app: App) -> Text {
+  (body, start, switch) = match app.mode() {
+    :drive => (drive_instructions, "Enter drive on", "i ice jams")
+    :ice_jams => (
+      ice_jam_instructions,
+      if app.has_begun { "Enter go on" } else { "Enter start" },
+      "i the drive",
+    )
+  }
+
+  keys = if app.has_begun { "{start}" } else { "{start}     {switch}" }
+  "{body}\n\n{keys}     p pause     q quit"
+}
 
 table verdict(percent_delivered: Int) -> Str {
   100     => "Every stick! They'll be singing about this drive."

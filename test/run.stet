@@ -29,7 +29,9 @@ fn main() {
   terminal = Exec.stream(child, :input) else panic("it has no terminal")
   var screen = tui.Pane.new(80, 24, 0)
   wait_for(terminal, edit screen, "Spring Log Drive")
-  terminal.add("\r".bytes)
+  terminal.add("i".bytes)
+  wait_for(terminal, edit screen, "Ice Jams")
+  terminal.add("i\r".bytes)
   wait_for(terminal, edit screen, "Time 7:59")
   terminal.add("t".bytes)
   wait_for(terminal, edit screen, "No strain")

@@ -39,6 +39,7 @@ The first six hold in both the drive and the ice jams.
 - The driver starts on the bank, with the whole jam and what holds it in view at 80 by 24.
 - Over rivers 1 to 100, the wedged log that's farthest downstream, farthest upstream, longest or nearest midstream (the leftmost, on a tie) is the key in at most half of the jams.
 - A pry is judged when it starts a log loosening. Space on a log that's already loosening is never wrong, even if it's no longer a key.
+- Freed logs can fetch up on what's left of the jam, as in the drive, and that can make another log the key.
 - While the peavey is stuck, Space says so wherever the driver is, and doesn't lengthen the wait.
 - A tested log is free to test again until it's freed, even while it's loosening and its flashing hides the number. If it's caught again, testing it costs another test.
 - The fifth round goes straight to the tally, which has all that its panel would.

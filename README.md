@@ -5,6 +5,7 @@ Bring a winter's timber down a northern river to the mill. Hop from log to log, 
     stet build
     tmp/main              # a new river
     tmp/main --river 2    # a river that you can come back to
+    tmp/main --jams       # the ice jams, with or without --river
 
 It needs a UTF-8 terminal, and is best at 80 by 24 or larger. It saves nothing.
 
@@ -15,6 +16,7 @@ It needs a UTF-8 terminal, and is best at 80 by 24 or larger. It saves nothing.
 | `t` | Test the log you're on for strain |
 | Space | Pry the log you're on |
 | `p`, `?` or Esc | Pause, and show the instructions |
+| `i` | On the opening instructions, switch between the drive and the ice jams |
 | `q` | Quit |
 
 ## Reading a jam
@@ -28,11 +30,22 @@ The current runs down the screen, so a log rests on whatever is directly below i
 
 The big red pines start most jams, unless you pole them clear. While there's a jam the water rises, and once the gauge is full it carries logs away. You have eight minutes. The map on the right shows where the trouble is, and `Safe` shows which hops have somewhere to land.
 
+## The ice jams
+This second way to play is about reading the pile. There are five rounds of three minutes, each with one standing jam, of 10 logs at first and 26 at last. Several logs are wedged, and just one is the key. When it has gone, each jam that's left has a key of its own.
+
+- While any jam stands, the water rises steadily, and fills the gauge in a minute.
+- You have three tests a round. A loose log is free, and so is one that you've already tested.
+- Prying a jam's wedged log that isn't its key is a wrong pry. The log goes, but lets out no water. The gauge gains half its height, and your peavey is stuck for eight seconds.
+
+Enter starts the next round, and the tally adds up all five.
+
 ## What's proved
+These hold for both ways to play.
+
 - A log counts as held exactly when it's aground, or a chain of logs, each directly above the next, leads from it to one that is. A running log rides over the ground, so it isn't aground. Unless a log has been pried or the water is at its height, no held log moves or starts to run by itself. A pole never moves a held log that another rests on.
 - Every held log is in exactly one pile, and no other log is in any. A pile's logs are joined by resting on one another, and no held log outside it rests on it or holds it up.
 - A log's strain is the number of logs that press on it, and is more than that of any log that rests on it. Every pile has a key log, and its key logs are exactly those under the most strain.
-- Every key log can be pried, and so can any held log that doesn't rest on another held log. The reading of a tested log has its true strain, and says "key" exactly when it's a key log of a jam. That Space and `t` act on the log underfoot, and the words for a reading, are only tested.
+- Every key log can be pried, and so can any held log that doesn't rest on another held log. The reading of a tested log has its true strain, and says "key" exactly when it's a key log of a jam. Finding the log underfoot, and the words for a reading, are only tested.
 - A pried log starts to loosen, and prying it again doesn't delay that. When it lets go, it sets running exactly the logs that pressed on it and that nothing else holds, itself included if it's still wedged, and leaves the others as they were. That it lets go after a second and a half, and that those logs then float clear, is only tested.
 - If there's wood within three cells of you, a hop at it doesn't dunk you, whether you hop at once or up to half a second later. You may shove, test or pry in between. Several quick hops by the same picture are only tested, and so is that the screen shows the wood where it is. From a log, a hop at wood that's there now does take you one to three cells that way. A hop from firm ground never dunks you.
 - If you stand still, only a running log can throw you, and only when your balance has run down, a tick at a time. A hop that lands restores it, to a second and a half, and so does a tick anywhere but on a running log.
@@ -40,13 +53,25 @@ The big red pines start most jams, unless you pole them clear. While there's a j
 - The timber that's delivered, lost, afloat and still stacked always adds up to the winter's cut. What's delivered is just the logs that left the river at the mill's boom, and a log that drifts there is counted at once. Timber is lost only while the water is at its height. How a log gets to the boom, and that the screen shows these numbers, are only tested.
 - No two logs ever overlap.
 
+And of the ice jams' own rules:
+
+- A round opens with an empty gauge, and with all its logs in one jam. That has one key log, which alone holds at least three others. This is checked on every jam as it's built, and building goes on until one passes. That one always does is only tested.
+- A pry is wrong exactly when it starts loosening a log that's in a jam and isn't a key. It then adds half the gauge, up to full, and sticks the peavey for eight seconds. That the log lets out no water when it goes is only tested.
+- Prying a jam's key log never counts as wrong, raises the water or sticks the peavey. With a free peavey it always works, whatever you've spent.
+- A stuck peavey does nothing but say so, and is never more than eight seconds from being free.
+- Testing a held log costs one test, unless it's already tested. With none left it's refused, and isn't marked. Other tests are free.
+- Going on to the next round changes no round, and drops or repeats none.
+- In the drive, tests aren't counted, no pry is wrong and the peavey never sticks.
+
 Finding the piles and their keys is proved to end, and never to panic. Elsewhere the proofs cover calls that return, and indexes and sums are checked at run time.
 
 ## What's only tested
 - **That every jam can be reached.** On generated rivers, every place in the channel where a log could run aground is one hop from ground that you can get to dry, with no timber to help.
 - **That every jam can be cleared.** Bots play whole drives with the player's own moves: one that's quick, one that starts up to 100 seconds late, and one that takes up to a minute over each jam. Before each pry, a bot checks that it could get to every key of every pile from either bank, dry and with no help from drifting timber. After it, the freed logs have to get past the wedge or fetch up on another pile, and the rest have to stay put. The first two bots have to empty the river.
+- **That every round of the ice jams can be cleared, dry.** A bot makes five hops a second, and runs for the bank after each pry. Prying only keys, it has to deliver every log. After making every wrong pry that it can, it still has to empty the river in time. It's never dunked.
+- **That the ice jams are fair.** That covers how many logs there are, how they lie and how many are wedged, that the whole jam is in view at 80 by 24, and that no shortcut, such as the longest wedge or the one farthest downstream, finds the key in more than half the jams of rivers 1 to 100.
 - **That the screen is true.** Each cell in view is compared with the river and its logs, at six sizes from 24 by 12 to 160 by 50, as a key log is tested, loosens and runs, and in the piles that runs leave behind. That includes ground that's under a log, and each tested log's number, arrows and light. At those sizes and times, hops at the wood that's shown are tried up to half a second late.
-- The river's shape, how the current steers, how fast the water rises, the keys and the gauges.
+- The river's shape, how the current steers, how fast the water rises, the keys, the gauges, the panels and the tally.
 
 ## The source
 | File in src/ | What it has |
@@ -54,5 +79,6 @@ Finding the piles and their keys is proved to end, and never to panic. Elsewhere
 | grid, river | Places, and the river's bed and banks |
 | timber, pile | A log, and what holds what |
 | current, flood, drive | How logs move, how the water rises, and the whole drive |
-| driver, game, app | The player, one game, and a sitting |
+| mode, jam | The two ways to play, and the jam that opens a round |
+| driver, game, score, app | The player, one drive or round, what it comes to, and a sitting |
 | scene, gauges, wording, view, main | The screen and the keys |

@@ -1,4 +1,5 @@
-// One drive and its driver. There are no ports here, so the caller says when a tick has passed.
+// One drive, or one round of the ice jams, and its driver. There are no ports here, so the caller
+// says when a tick has passed.
 import ./drive { Drive, has_id }
 import ./driver { Driver, Glimpse, has_wood_ahead }
 import ./grid { Cell, Direction, Side }

@@ -1,10 +1,10 @@
 # Notes
 
 ## Open questions
-None.
+- **Should `f` be able to score more than waiting would?** The river can be clear while logs are upstream of a rock that would catch them, or too far from the mill to get there in the time that's left. The ticket makes no exception for either, so `f` delivers them all.
 
 ## Rules that must always hold
-The first six hold in both the drive and the ice jams.
+The first six and the last three hold in both the drive and the ice jams.
 
 1. **The pile is what it looks like.** A log is held only if it lies against rock, sand or bank, or against a log that's held. The key log is the one that the most logs press on.
 2. **Freeing a log releases just the logs that it was holding.** The rest stay where they are.
@@ -15,6 +15,9 @@ The first six hold in both the drive and the ice jams.
 7. **Every round of the ice jams opens with one jam and one key log, and I can clear it, dry,** whatever tests I've spent or wrong pries I've made.
 8. **Prying a key log never counts as wrong.**
 9. **The ice jams' rules never reach the drive.** There, tests aren't counted and no pry is wrong.
+10. **Pressing `f` never gets me a dunking.**
+11. **While a log is held or timber is still stacked, `f` changes nothing but the news line.** Even the logs that a test has lit up stay lit.
+12. **A clear river is never skipped unless I press `f`.**
 
 ## Other rules
 - A jam is two or more held logs that rest on one another. A single stranded log doesn't raise the water.
@@ -32,6 +35,10 @@ The first six hold in both the drive and the ice jams.
 - The water shows over the banks, ankle deep, well before it's at its height. That does no harm.
 - Water at its height carries off timber, and never ends the game. A flood takes one log at a time from the upstream end of a jam, and never the one that the driver is on.
 - The drive ends when no timber is left on the way, or when the time is up. Quitting prints the score.
+- While the river is clear, the news line offers `f`, after any warning or other news. It stops offering once the round or the drive is over.
+- `f` runs all the timber down to the boom, over any rock or sand, and takes no time off the clock. It works from anywhere, even in the water or with a stuck peavey, and costs nothing.
+- When the river isn't clear, `f` says "There's still work to do.", which lasts as long as other news. A pried log is held until it lets go.
+- On the instructions, a round's panel or the tally, `f` does nothing.
 
 ## Other rules of the ice jams
 - The five jams have 10, 14, 18, 22 and 26 logs, of which at least 2, 3, 3, 4 and 5 are wedged. The river's number alone decides them.

@@ -112,6 +112,14 @@ pub fn Drive.generate(seed: Int) -> Drive {
 
 pub fn Drive.is_finished(self) -> Bool { @afloat.is_empty() and @stacked.is_empty() }
 
+// A pried log is still aground, so it's held until it lets go.
+pub fn Drive.is_clear(self) -> Bool {
+  claim result
+    == (@stacked.is_empty() and every at in 0..@afloat.size { not pile.held(@river, @afloat)[at] })
+
+  @stacked.is_empty() and not @afloat.any(log => log.is_aground(@river))
+}
+
 // Whether `log` could be one of this drive's, now or earlier. Its id will never name a log of
 // another length.
 pub spec fn Drive.has_launched(self, log: Timber) -> Bool {
@@ -158,6 +166,19 @@ pub fn Drive.tick(edit self, spared: Cell? = none) -> Int {
   @deliver()
   if @rng.chance(launch_chance) { @launch() }
   released
+}
+
+// Sends all the timber down in one run, which lasts to the boom, so nothing catches it on the way.
+pub fn Drive.run_to_mill(edit self) {
+  proved require @is_clear()
+  claim @is_finished() and @lost == old @lost
+  claim @delivered == old @delivered + (old @afloat).sum(log => board_feet(log.length))
+
+  for at in 0..@afloat.size { @afloat[at].motion = :running(@river.boom_row()) }
+  while not @afloat.is_empty() {
+    @flow()
+    @deliver()
+  }
 }
 
 // A pole can move a log one cell sideways, unless it's holding others back.

@@ -210,3 +210,41 @@ test "an ice jam of any size fills the gauge steadily in a minute, and then floo
   drive.run(200)
   expect drive.water == 0 and not drive.is_finished()
 }
+
+test "the river isn't clear until a jam's pried key, or a stranded log, has let go" {
+  var drive = drive_in(with_run_out(each(tower, "#============#\n#.....AAAA...#\n#......*.....#")))
+  expect not drive.is_clear() and drive.pry(0) == :gave
+  for _ in 0..loosening_ticks {
+    expect not drive.is_clear()
+    drive.run(1)
+  }
+
+  expect drive.is_clear() and not drive.is_finished()
+}
+
+test "a run to the mill brings in even a big pine that would have wedged" {
+  var drive = drive_in(with_run_out(above_a_rock))
+  expect drive.is_clear()
+  drive.run_to_mill()
+  expect drive.is_finished() and drive.delivered == 360
+}
+
+test "a run to the mill brings in a whole winter's cut, crowded below the dam" (seed: Seed) {
+  set_time_limit(120s)
+  winter = Drive.generate(seed)
+  var logs = List<Timber>(), rng = random.new(seed)
+  while winter.stacked.get(logs.size) is some(length) {
+    lie: timber.Lie = if rng.chance(0.3) { :along } else { :across }
+    log = Timber { id: logs.size, x: rng.between(2, 33), y: rng.between(1, 40), lie, length }
+    if current.is_in_open_water(winter.river, log)
+        and not log.is_aground(winter.river)
+        and current.has_room(logs, log) {
+      logs.push(log)
+    }
+  }
+
+  var drive = Drive.new(winter.river, logs, [], rng)
+  expect drive.is_clear()
+  drive.run_to_mill()
+  expect drive.is_finished() and drive.delivered == 14_120
+}

@@ -62,8 +62,11 @@ pub fn pry_and_run(edit game: Game, log: Timber) {
 }
 
 // Pries key logs until the round is over.
-pub fn clear_round(edit game: Game) {
-  while not game.is_over() {
+pub fn clear_round(edit game: Game) { pry_keys_until(edit game, _ => false) }
+
+// The same, but it stops early once it `is_done`.
+pub fn pry_keys_until(edit game: Game, is_done: fn(Game) -> Bool) {
+  while not game.is_over() and not is_done(game) {
     game.tick()
     logs = game.drive.afloat
     biggest = pile.piles(game.drive.river, logs).max_by(found => found.members.size) else continue

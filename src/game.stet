@@ -103,6 +103,8 @@ pub fn Game.seconds_left(self) -> Int { (@time_limit() - @ticks).ceil_div(ticks_
 
 pub fn Game.is_over(self) -> Bool { @drive.is_finished() or @ticks >= @time_limit() }
 
+pub fn Game.can_finish(self) -> Bool { @drive.is_clear() and not @is_over() }
+
 // What's on the screen.
 spec fn Game.picture(self) -> Glimpse {
   Glimpse { logs: @drive.afloat, from: @driver.spot, tick: @ticks }
@@ -252,6 +254,30 @@ pub fn Game.pry(edit self) {
     :pinned => :pinned
     :already_free => :already_free
   })
+}
+
+// Skips the wait for a clear river's timber to reach the mill.
+pub fn Game.finish(edit self) {
+  // It never dunks anyone, and costs nothing.
+  claim @driver.dunkings == old @driver.dunkings and @driver.can_act() == (old @driver).can_act()
+  claim @wrong_pries == old @wrong_pries and @tests_left == old @tests_left and @ticks == old @ticks
+
+  // Wherever the driver is, it delivers all that hasn't been lost, or else it does nothing.
+  claim if (old @drive).is_clear() and not (old self).is_over() {
+    @is_over()
+      and @drive.lost == old @drive.lost
+      and @drive.delivered == old @drive.cut - @drive.lost
+  } else {
+    identical(self, old self)
+  }
+
+  if not @can_finish() { return }
+  @driver.glimpse(@drive.afloat, @ticks)
+  @drive.run_to_mill()
+
+  // A driver who was on a log steps onto the boom, and is steady again.
+  @driver.ride(@drive.river, @drive.afloat)
+  @driver.tick(@drive.river, @drive.afloat)
 }
 
 pub fn Game.shove(edit self, side: Side) {

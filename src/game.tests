@@ -1,4 +1,9 @@
+import random
+import ./app { App }
 import ./pictures { drive_in, letters, two_rocks, with_run_out }
+import ./river { River }
+import ./timber { Timber }
+import ./wording
 
 fn game_in(picture: Str, x: Int, y: Int) -> Game { Game.new(drive_in(picture), Cell { x, y }) }
 
@@ -433,4 +438,43 @@ test "when the first key leaves two jams, the smaller one's key isn't wrong" {
   expect game.notice() == :tested(2, :key(2))
   game.pry()
   expect game.notice() == :gave and game.wrong_pries == 0
+}
+
+test "finishing a drive adds its last three logs to the tally" {
+  pond = River.stretch(26, 80)
+  var logs = List<Timber>(), others = copy Drive.generate(2).stacked
+  for (x, length) in [(10, 3), (14, 4), (19, 5)] {
+    logs.push(Timber { id: logs.size, x, y: 20, lie: :across, length })
+    _ = others.remove(others.find(length) else panic("the cut has every length"))
+  }
+
+  // The rest of the winter's cut is well ahead of them.
+  for at, length in others {
+    logs.push(Timber { id: logs.size, x: 6 + 6 * (at % 4), y: 79 - at / 4, lie: :across, length })
+  }
+
+  var game = Game.new(Drive.new(pond, logs, [], random.new(1)), Cell { x: 0, y: 0 })
+  while game.drive.afloat[..3].all(log => log.bottom() < pond.boom_row() - 5) { game.tick() }
+  game.ticks = season_ticks - 120 * ticks_per_second
+  expect game.drive.delivered == 13_620 and not game.is_over()
+
+  game.finish()
+  expect game.is_over() and game.seconds_left() == 120
+  tally = wording.tally(App { river_number: 2, game, is_paused: false })
+  expect tally.contains("Delivered            14,120 board feet")
+  expect tally.contains("Left on the river         0 board feet")
+}
+
+test "finishing works with a stuck peavey, costs nothing, and leaves a rider on the boom" {
+  var game = round_in("#============#\n#.CCC.DDD....#\n#..AAAA.BBB..#\n#..o*....*.o.#", 6, 2)
+  game.pry()
+  game.hop(:right)
+  game.pry()
+  game.run(15)
+  expect game.seconds_stuck() > 0
+
+  game.finish()
+  expect game.is_over() and game.drive.delivered == 430
+  expect game.wrong_pries == 1 and game.tests_left == 3 and game.driver.dunkings == 0
+  expect game.place() == (8, game.drive.river.boom_row()) and game.driver.spot.footing == :ground
 }

@@ -329,3 +329,25 @@ test "left alone, a round's jam stands until the flood has taken it apart" {
   expect not pile.piles(game.drive.river, left).any(found => found.is_jam())
   expect_sound(game)
 }
+
+test "finishing brings in all that's left, dry, whenever the river is clear" (seed: u16) {
+  set_time_limit(120s)
+  var game = if seed % 6 == 5 { Game.generate(seed) } else { Game.ice_jam(seed, seed % 6) }
+  var finishes = 0
+  while not game.is_over() {
+    if next_job(game) is some(key) {
+      game = Game.new(game.drive, key.cell(0))
+      game.pry()
+    } else if game.drive.stacked.is_empty() {
+      var finished = copy game
+      finished.finish()
+      expect finished.is_over() and finished.drive.delivered == game.drive.cut - game.drive.lost
+      expect finished.driver.dunkings == game.driver.dunkings
+      finishes += 1
+    }
+
+    wait(edit game, 25)
+  }
+
+  expect finishes > 0
+}

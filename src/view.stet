@@ -79,6 +79,7 @@ fn play(edit game: Game) {
   if ui.is_pressed(:char('x')) { game.shove(:right) }
   if ui.is_pressed(:char('t')) { game.test_strain() }
   if ui.is_pressed(:char(' ')) { game.pry() }
+  if ui.is_pressed(:char('f')) { game.finish() }
 }
 
 fn draw(app: App) {

@@ -558,3 +558,86 @@ test "both sets of instructions show every line whole, from 60 by 20 up" {
   expect squeezed(text).contains(keys)
   for line in wording.instructions(app).lines() { expect text.contains(line) }
 }
+
+// Types some keys, and returns the text on the screen before any time has gone by.
+fn just_after(keys: Str, edit session: ui.Session, edit app: App) -> Text {
+  session.send_keys(keys)
+  squeezed(render_app(edit session, edit app).text())
+}
+
+// The given round of river 7's ice jams, counting from 1.
+fn in_round(number: Int) -> App {
+  var app = App.new(7, :ice_jams)
+  app.resume()
+  for _ in 1..number { app.start_next_round() }
+  app
+}
+
+// Whether every log is downstream of the last rock or bar.
+fn is_past_the_rocks(game: Game) -> Bool {
+  last = game.drive.river.rows.find_last_where(row => row.cells.any(cell => cell is :rock | :sand))
+    else panic("a river has a rock or a bar")
+  game.drive.afloat.all(log => log.y > last)
+}
+
+fn shows_timber(text: Str, delivered: Str, lost: Str) -> Bool {
+  text.contains("Delivered {delivered} board feet")
+    and text.contains("Lost to floods {lost} board feet")
+    and text.contains("Left on the river 0 board feet")
+}
+
+test "f finishes a cleared round at once, and holding it down skips no panel" {
+  var app = in_round(1), session = ui.Session.new((80, 24))
+  bot.pry_keys_until(edit app.game, game => is_past_the_rocks(game) and game.notice() is none)
+  expect not app.game.is_over()
+
+  panel = just_after("fff", edit session, edit app)
+  expect panel.contains("Round 1 of 5 is over") and shows_timber(panel, "1,660", "0")
+  expect squeezed(second_after("fff", edit session, edit app)) == panel
+
+  expect just_after("\r", edit session, edit app).contains("Round 2 of 5 Tests left 3")
+  expect app.game.drive.afloat == Game.ice_jam(7, 1).drive.afloat
+  expect wording.parting_score(app)
+    == "River 7, ice jams: you delivered 1,660 of 14,620 board feet."
+}
+
+test "f delivers what a flood has left, and none of what it took" {
+  var app = in_round(1), session = ui.Session.new((80, 24))
+  for _ in 0..750 { app.game.tick() }
+  expect app.game.drive.lost == 1140 and app.game.drive.afloat.size == 2
+
+  bot.pry_keys_until(edit app.game, is_past_the_rocks)
+  expect not app.game.is_over() and app.game.seconds_left() > 60
+  expect shows_timber(just_after("f", edit session, edit app), "520", "1,140")
+}
+
+test "f keeps a driver on a rolling log dry, and works for one who's just been thrown" {
+  var app = in_round(5), session = ui.Session.new((80, 24))
+  bot.pry_keys_until(edit app.game, is_past_the_rocks)
+  running = app.game.drive.afloat.filter(log => log.is_running())
+  last = running.min_by(log => log.y) else panic("a log is still running")
+  app.game = Game.new(app.game.drive, last.cell(1))
+
+  (ticks, warning, dunkings) = each((15, "It's rolling! Hop!", 0), (16, "rolls you under!", 1))
+  for _ in 0..ticks { app.game.tick() }
+  expect just_after("", edit session, edit app).contains(warning)
+
+  text = squeezed(second_after("ff", edit session, edit app))
+  expect text.contains("Round 5 {app.game.drive.cut.with_commas()} 0 0 0")
+  expect text.contains("Dunkings {dunkings}") and not text.contains("It's rolling!")
+}
+
+test "f does nothing behind the instructions, or once the time is up" {
+  game = Game.new(drive_in(with_run_out("#============#\n#..AAAA......#", 900), :ice_jams), Cell {
+    x: 0,
+    y: 0,
+  })
+
+  var app = App { river_number: 1, game, is_paused: false }, session = ui.Session.new((80, 24))
+  expect second_after("pf", edit session, edit app).contains("Enter go on")
+  expect app.game.drive.is_clear() and app.game.drive.delivered == 0
+
+  _ = second_after("\r", edit session, edit app)
+  while not app.game.is_over() { app.game.tick() }
+  expect just_after("f", edit session, edit app).contains("Round 1 0 0 160 0")
+}

@@ -41,6 +41,7 @@ pub type Notice =
   | hauled(logs: Int)
   | tested(id: Int, pile.Reading)
   | no_tests_left
+  | work_to_do
 
 pub type Game {
   pub readonly drive: Drive,
@@ -55,6 +56,9 @@ pub type Game {
   stuck_until: Int = 0,
   // The latest notice, and the tick when it was given.
   told: (Notice, Int)? = none,
+  // The tick when finishing was refused, if there's been no notice since. It's kept apart from
+  // `told`, so that it doesn't put out a test's lights.
+  refused_at: Int? = none,
 }
   // A driver who's on a log is on one that's afloat, and is where its wood is.
   claim @driver.spot.is_among(@drive.afloat)
@@ -102,8 +106,6 @@ fn Game.time_limit(self) -> Int {
 pub fn Game.seconds_left(self) -> Int { (@time_limit() - @ticks).ceil_div(ticks_per_second) }
 
 pub fn Game.is_over(self) -> Bool { @drive.is_finished() or @ticks >= @time_limit() }
-
-pub fn Game.can_finish(self) -> Bool { @drive.is_clear() and not @is_over() }
 
 // What's on the screen.
 spec fn Game.picture(self) -> Glimpse {
@@ -206,11 +208,24 @@ pub fn a_late_hop_is_dry(take game: Game, direction: Direction, events: [Meanwhi
   game.driver.can_act() == was_dry
 }
 
-fn Game.tell(edit self, notice: Notice) { @told = (notice, @ticks) }
+fn Game.tell(edit self, notice: Notice) {
+  @told = (notice, @ticks)
+  @refused_at = none
+}
+
+fn Game.is_recent(self, tick: Int) -> Bool { @ticks - tick < notice_ticks }
 
 pub fn Game.notice(self) -> Notice? {
+  if @refused_at is some(tick) and @is_recent(tick) { return :work_to_do }
   (notice, told_at) = try @told
-  if @ticks - told_at < notice_ticks { notice } else { none }
+  if @is_recent(told_at) { notice } else { none }
+}
+
+// The id of the held log that was just tested, whose load is lit up.
+pub fn Game.just_tested(self) -> Int? {
+  (notice, told_at) = try @told
+  :tested(id, reading) = notice else return none
+  if @is_recent(told_at) and reading is not :loose { id } else { none }
 }
 
 // This is 0 if the peavey is free.
@@ -220,7 +235,8 @@ pub fn Game.seconds_stuck(self) -> Int { max(@stuck_until - @ticks, 0).ceil_div(
 pub fn Game.pry(edit self) {
   // A stuck peavey does nothing but say so.
   claim if old @stuck_until > @ticks {
-    @notice() == :peavey_stuck and identical(self, Game { ..old self, told: @told })
+    @notice() == :peavey_stuck
+      and identical(self, Game { ..old self, told: @told, refused_at: none })
   }
 
   // Prying a key log is never wrong. With a free peavey it works, whatever has been spent.
@@ -262,16 +278,25 @@ pub fn Game.finish(edit self) {
   claim @driver.dunkings == old @driver.dunkings and @driver.can_act() == (old @driver).can_act()
   claim @wrong_pries == old @wrong_pries and @tests_left == old @tests_left and @ticks == old @ticks
 
-  // Wherever the driver is, it delivers all that hasn't been lost, or else it does nothing.
-  claim if (old @drive).is_clear() and not (old self).is_over() {
+  // Wherever the driver is, a clear river delivers all that hasn't been lost. With any other, only
+  // the news changes.
+  claim if (old self).is_over() {
+    identical(self, old self)
+  } else if (old @drive).is_clear() {
     @is_over()
       and @drive.lost == old @drive.lost
       and @drive.delivered == old @drive.cut - @drive.lost
   } else {
-    identical(self, old self)
+    @notice() == :work_to_do and identical(self, Game { ..old self, refused_at: @refused_at })
   }
 
-  if not @can_finish() { return }
+  if @is_over() { return }
+  if not @drive.is_clear() {
+    @refused_at = @ticks
+    return
+  }
+
+  @refused_at = none
   @driver.glimpse(@drive.afloat, @ticks)
   @drive.run_to_mill()
 

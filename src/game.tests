@@ -478,3 +478,16 @@ test "finishing works with a stuck peavey, costs nothing, and leaves a rider on 
   expect game.wrong_pries == 1 and game.tests_left == 3 and game.driver.dunkings == 0
   expect game.place() == (8, game.drive.river.boom_row()) and game.driver.spot.footing == :ground
 }
+
+test "a refusal to finish lasts as long as other news, and gives way to the next" {
+  var game = round_in(small_jam, 7, 3)
+  game.finish()
+  game.run(notice_ticks - 1)
+  expect game.notice() == :work_to_do
+  game.tick()
+  expect game.notice() is none
+
+  game.finish()
+  game.pry()
+  expect game.notice() == :gave
+}

@@ -130,8 +130,7 @@ fn draw_scene(edit frame: Frame, game: Game, piles: [Pile]) {
 // The logs that press on the one that was just tested.
 fn lit_logs(game: Game) -> List<Int> {
   logs = game.drive.afloat
-  :tested(id, reading) = game.notice() else return []
-  if reading is :loose { return [] }
+  id = game.just_tested() else return []
   at = logs.find_where(log => log.id == id) else return []
   presses = pile.load(logs, at)
   List.filled_by(logs.size, other => other).filter(other => presses[other] and other != at)

@@ -641,3 +641,71 @@ test "f does nothing behind the instructions, or once the time is up" {
   while not app.game.is_over() { app.game.tick() }
   expect just_after("f", edit session, edit app).contains("Round 1 0 0 160 0")
 }
+
+// On an 80 by 24 screen.
+const news_row = 22
+
+// Every other line of the screen, the lights, and the next second's play are as without f.
+fn expect_f_only_says_there_is_work(game: Game) {
+  var pressed = copy game, left_alone = copy game, session = ui.Session.new((80, 24))
+  before = render(edit session, edit left_alone)
+  session.send_keys("f")
+  after = render(edit session, edit pressed)
+  text = before.text()
+  for row, line in after.text().lines() {
+    expect line.trim()
+      == if row == news_row { "There's still work to do." } else { text.lines()[row].trim() }
+  }
+
+  expect tiles_on(after, game.driver.spot.cell) == tiles_on(before, game.driver.spot.cell)
+  for _ in 0..10 {
+    pressed.tick()
+    left_alone.tick()
+  }
+
+  expect pressed.drive.afloat == left_alone.drive.afloat and pressed.driver == left_alone.driver
+}
+
+test "f only says there's work to do, from a round's start until its key has let go" {
+  opening = Game.ice_jam(7, 0)
+  expect_f_only_says_there_is_work(opening)
+
+  logs = opening.drive.afloat
+  key = logs[pile.piles(opening.drive.river, logs)[0].key_logs(logs)[0]]
+  var game = Game.new(opening.drive, key.cell(1))
+  game.pry()
+  for _ in 0..15 {
+    expect_f_only_says_there_is_work(game)
+    game.tick()
+  }
+}
+
+test "f only says there's work to do with one stranded log, and works as soon as that's off" {
+  picture = with_run_out("#============#\n#AAA.........#\n##...........#")
+  var game = Game.new(drive_in(picture, each(Mode.all)), Cell { x: 0, y: 1 })
+  expect_f_only_says_there_is_work(game)
+
+  var session = ui.Session.new((80, 24))
+  session.send_keys("fxf")
+  text = render(edit session, edit game).text()
+  expect text.contains("Every stick!") and not text.contains("still work")
+}
+
+test "f only says there's work to do while timber is stacked" {
+  var game = Game.new(Drive.generate(1), Cell { x: 0, y: 0 })
+  for _ in 0..each(0, 50) { game.tick() }
+  expect_f_only_says_there_is_work(game)
+}
+
+test "f neither puts out a test's lights nor keeps them on" {
+  var game = Game.new(drive_in(two_rocks), Cell { x: 5, y: 6 })
+  game.test_strain()
+  expect_f_only_says_there_is_work(game)
+  for _ in 0..50 {
+    game.finish()
+    expect lit_logs(game) == [2, 3, 4]
+    game.tick()
+  }
+
+  expect lit_logs(game) == []
+}

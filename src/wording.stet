@@ -147,6 +147,7 @@ pub fn notice(what: Notice) -> Text {
     :hauled(count) => "She hauls! {logs(count)} let go at once."
     :tested(_, reading) => strain(reading)
     :no_tests_left => "No tests left. Read the pile."
+    :work_to_do => "There's still work to do."
   }
 }
 

@@ -86,9 +86,7 @@ pub fn news(game: Game, piles: [Pile]) -> Run {
 
   y = game.driver.spot.cell.y
   nearest = piles.min_by(found => (not found.is_jam(), (front(game, found) - y).abs()))
-    else return Run {
-      text: " {wording.all_clear(game.drive.afloat.size + game.drive.stacked.size)}",
-    }
+    else return Run { text: " {wording.all_clear(game)}" }
 
   var text = " {wording.trouble(nearest.members.size, front(game, nearest) - y)} "
   if game.drive.water == crest { text.add("  {wording.flooding} ") }

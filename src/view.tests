@@ -589,10 +589,11 @@ fn shows_timber(text: Str, delivered: Str, lost: Str) -> Bool {
 test "f finishes a cleared round at once, and holding it down skips no panel" {
   var app = in_round(1), session = ui.Session.new((80, 24))
   bot.pry_keys_until(edit app.game, game => is_past_the_rocks(game) and game.notice() is none)
-  expect not app.game.is_over()
+  expect news_on(app.game).ends_with("to go. Press f to finish.")
 
   panel = just_after("fff", edit session, edit app)
   expect panel.contains("Round 1 of 5 is over") and shows_timber(panel, "1,660", "0")
+  expect not panel.contains("Press f")
   expect squeezed(second_after("fff", edit session, edit app)) == panel
 
   expect just_after("\r", edit session, edit app).contains("Round 2 of 5 Tests left 3")
@@ -645,6 +646,11 @@ test "f does nothing behind the instructions, or once the time is up" {
 // On an 80 by 24 screen.
 const news_row = 22
 
+fn news_on(take game: Game) -> Text {
+  var session = ui.Session.new((80, 24))
+  squeezed(render(edit session, edit game).text().lines()[news_row])
+}
+
 // Every other line of the screen, the lights, and the next second's play are as without f.
 fn expect_f_only_says_there_is_work(game: Game) {
   var pressed = copy game, left_alone = copy game, session = ui.Session.new((80, 24))
@@ -694,6 +700,7 @@ test "f only says there's work to do with one stranded log, and works as soon as
 test "f only says there's work to do while timber is stacked" {
   var game = Game.new(Drive.generate(1), Cell { x: 0, y: 0 })
   for _ in 0..each(0, 50) { game.tick() }
+  expect news_on(game) == "The drive is running clear, with 90 logs to go."
   expect_f_only_says_there_is_work(game)
 }
 
@@ -708,4 +715,20 @@ test "f neither puts out a test's lights nor keeps them on" {
   }
 
   expect lit_logs(game) == []
+}
+
+test "the offer to finish waits for other news, but f doesn't" {
+  picture = with_run_out("#============#\n#BBB.........#\n#AAA.........#\n##...........#", 60)
+  var game = Game.new(drive_in(picture, each(Mode.all)), Cell { x: 1, y: 2 })
+  game.pry()
+  game.hop(:left)
+  for _ in 0..15 { game.tick() }
+  expect news_on(game) == "She hauls! 2 logs let go at once."
+
+  var hasty = copy game
+  hasty.finish()
+  expect hasty.drive.delivered == 180
+
+  for _ in 0..50 { game.tick() }
+  expect news_on(game) == "The drive is running clear, with 2 logs to go. Press f to finish."
 }

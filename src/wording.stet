@@ -164,7 +164,11 @@ fn strain(reading: Reading) -> Text {
 
 pub const flooding = "FLOOD! It's taking your logs."
 
-pub fn all_clear(count: Int) -> Text { "The drive is running clear, with {logs(count)} to go." }
+pub fn all_clear(game: Game) -> Text {
+  count = game.drive.afloat.size + game.drive.stacked.size
+  offer = if game.drive.is_clear() and not game.is_over() { " Press f to finish." } else { "" }
+  "The drive is running clear, with {logs(count)} to go.{offer}"
+}
 
 // `rows_below` is how far downstream of the driver the pile is caught.
 pub fn trouble(count: Int, rows_below: Int) -> Text {

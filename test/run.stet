@@ -35,6 +35,8 @@ fn main() {
   wait_for(terminal, edit screen, "Time 7:59")
   terminal.add("t".bytes)
   wait_for(terminal, edit screen, "No strain")
+  terminal.add("f".bytes)
+  wait_for(terminal, edit screen, "There's still work to do.")
   terminal.add("q".bytes)
 
   // Read to the end, since it can't end while the terminal's buffer is full.

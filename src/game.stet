@@ -178,10 +178,10 @@ pub fn Game.hop(edit self, direction: Direction) {
 }
 
 // What can happen between seeing wood and hopping at it.
-pub type Meanwhile = tick | shove(Side) | pry | test_strain
+pub type Meanwhile = tick | shove(Side) | pry | test_strain | finish
 
 // This is only here for its claim: a player who sees wood, and hops at it up to half a second
-// later, isn't dunked by that hop, whatever they've done with the pole in between.
+// later, isn't dunked by that hop, whatever else they've done in between.
 pub fn a_late_hop_is_dry(take game: Game, direction: Direction, events: [Meanwhile]) -> Bool {
   require events.count(event => event is :tick) <= ticks_per_second / 2
   proved require has_wood_ahead(game.drive.afloat, game.driver.spot.cell, direction)
@@ -200,6 +200,7 @@ pub fn a_late_hop_is_dry(take game: Game, direction: Direction, events: [Meanwhi
       :shove(side) => game.shove(side)
       :pry => game.pry()
       :test_strain => game.test_strain()
+      :finish => game.finish()
     }
   }
 
@@ -302,7 +303,7 @@ pub fn Game.finish(edit self) {
 
   // A driver who was on a log steps onto the boom, and is steady again.
   @driver.ride(@drive.river, @drive.afloat)
-  @driver.tick(@drive.river, @drive.afloat)
+  if @driver.can_act() { @driver.tick(@drive.river, @drive.afloat) }
 }
 
 pub fn Game.shove(edit self, side: Side) {

@@ -1,7 +1,7 @@
 # Notes
 
 ## Open questions
-- **Should `f` be able to score more than waiting would?** The river can be clear while logs are upstream of a rock that would catch them, or too far from the mill to get there in the time that's left. The ticket makes no exception for either, so `f` delivers them all.
+- **Should `f` be able to score more than waiting would?** The river can be clear while logs are upstream of a rock that would catch them, or too far from the mill to get there in the time that's left. The ticket makes no exception for either, so `f` delivers them all. That matters in the drive: for a bot that pries at once, a clear river went on to catch another log in all of 500 drives, so an early `f` skips that work. It happened in none of 2,500 rounds of the ice jams. The offer could instead wait until every log is past the last rock or bar.
 
 ## Rules that must always hold
 The first six and the last three hold in both the drive and the ice jams.

@@ -15,6 +15,7 @@ It needs a UTF-8 terminal, and is best at 80 by 24 or larger. It saves nothing.
 | `z` `x` | Shove left or right: the log you're on, or from the ground, the nearest one on that side |
 | `t` | Test the log you're on for strain |
 | Space | Pry the log you're on |
+| `f` | Finish: once no timber is stacked at the landing and no log is held, send the rest to the mill without waiting |
 | `p`, `?` or Esc | Pause, and show the instructions |
 | `i` | On the opening instructions, switch between the drive and the ice jams |
 | `q` | Quit |
@@ -47,11 +48,12 @@ These hold for both ways to play.
 - A log's strain is the number of logs that press on it, and is more than that of any log that rests on it. Every pile has a key log, and its key logs are exactly those under the most strain.
 - Every key log can be pried, and so can any held log that doesn't rest on another held log. The reading of a tested log has its true strain, and says "key" exactly when it's a key log of a jam. Finding the log underfoot, and the words for a reading, are only tested.
 - A pried log starts to loosen, and prying it again doesn't delay that. When it lets go, it sets running exactly the logs that pressed on it and that nothing else holds, itself included if it's still wedged, and leaves the others as they were. That it lets go after a second and a half, and that those logs then float clear, is only tested.
-- If there's wood within three cells of you, a hop at it doesn't dunk you, whether you hop at once or up to half a second later. You may shove, test or pry in between. Several quick hops by the same picture are only tested, and so is that the screen shows the wood where it is. From a log, a hop at wood that's there now does take you one to three cells that way. A hop from firm ground never dunks you.
+- If there's wood within three cells of you, a hop at it doesn't dunk you, whether you hop at once or up to half a second later. You may shove, test, pry or press `f` in between. Several quick hops by the same picture are only tested, and so is that the screen shows the wood where it is. From a log, a hop at wood that's there now does take you one to three cells that way. A hop from firm ground never dunks you.
 - If you stand still, only a running log can throw you, and only when your balance has run down, a tick at a time. A hop that lands restores it, to a second and a half, and so does a tick anywhere but on a running log.
 - When you're on a log, it's afloat and you're where its wood is. Unless you hop or are thrown, it carries you until it reaches the mill, so a flood never takes it from under you.
 - The timber that's delivered, lost, afloat and still stacked always adds up to the winter's cut. What's delivered is just the logs that left the river at the mill's boom, and a log that drifts there is counted at once. Timber is lost only while the water is at its height. How a log gets to the boom, and that the screen shows these numbers, are only tested.
 - No two logs ever overlap.
+- The river is clear exactly when no timber is stacked and no log is held. Finishing then ends the drive or the round, with all the timber delivered that wasn't already lost. With any other river it changes only the news, and once play is over it changes nothing. It never dunks you, and leaves your tests, wrong pries and time as they were. That the timber's last run to the boom always comes to an end is only tested, with up to a whole winter's cut afloat. So are the `f` key itself, its offer, and that a refusal leaves the rest of the screen alone.
 
 And of the ice jams' own rules:
 

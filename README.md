@@ -41,31 +41,34 @@ This second way to play is about reading the pile. There are five rounds of thre
 Enter starts the next round, and the tally adds up all five.
 
 ## What's proved
-These hold for both ways to play.
+The proofs are about the game's rules, and count time in ticks. For all of them, it's only tested that ten ticks take a second, that each key does its job on the log underfoot, and that the screen shows what the rules say.
 
-- A log counts as held exactly when it's aground, or a chain of logs, each directly above the next, leads from it to one that is. A running log rides over the ground, so it isn't aground. Unless a log has been pried or the water is at its height, no held log moves or starts to run by itself. A pole never moves a held log that another rests on.
-- Every held log is in exactly one pile, and no other log is in any. A pile's logs are joined by resting on one another, and no held log outside it rests on it or holds it up.
-- A log's strain is the number of logs that press on it, and is more than that of any log that rests on it. Every pile has a key log, and its key logs are exactly those under the most strain.
-- Every key log can be pried, and so can any held log that doesn't rest on another held log. The reading of a tested log has its true strain, and says "key" exactly when it's a key log of a jam. Finding the log underfoot, and the words for a reading, are only tested.
-- A pried log starts to loosen, and prying it again doesn't delay that. When it lets go, it sets running exactly the logs that pressed on it and that nothing else holds, itself included if it's still wedged, and leaves the others as they were. That it lets go after a second and a half, and that those logs then float clear, is only tested.
-- If there's wood within three cells of you, a hop at it doesn't dunk you, whether you hop at once or up to half a second later. You may shove, test, pry or press `f` in between. Several quick hops by the same picture are only tested, and so is that the screen shows the wood where it is. From a log, a hop at wood that's there now does take you one to three cells that way. A hop from firm ground never dunks you.
-- If you stand still, only a running log can throw you, and only when your balance has run down, a tick at a time. A hop that lands restores it, to a second and a half, and so does a tick anywhere but on a running log.
-- When you're on a log, it's afloat and you're where its wood is. Unless you hop or are thrown, it carries you until it reaches the mill, so a flood never takes it from under you.
-- The timber that's delivered, lost, afloat and still stacked always adds up to the winter's cut. What's delivered is just the logs that left the river at the mill's boom, and a log that drifts there is counted at once. Timber is lost only while the water is at its height. How a log gets to the boom, and that the screen shows these numbers, are only tested.
-- No two logs ever overlap.
-- The river is clear exactly when no timber is stacked and no log is held. Finishing then ends the drive or the round, with all the timber delivered that wasn't already lost. With any other river it changes only the news, and once play is over it changes nothing. It never dunks you, and leaves your tests, wrong pries and time as they were. That the timber's last run to the boom always comes to an end is only tested, with up to a whole winter's cut afloat. So are the `f` key itself, its offer, and that a refusal leaves the rest of the screen alone.
+### In both ways to play
+- **What's held.** A log is held exactly when it's aground, or rests on one that is, directly or through others. A running log rides over the ground, so it isn't aground.
+- **A pile stays put.** No held log moves or starts to run by itself, unless a pried log is loosening or the water is at its height. A pole never moves a held log that another rests on.
+- **Piles.** Every held log is in exactly one pile, and no other log is in any. A pile's logs are joined by resting on one another, and two piles never rest on each other.
+- **The key.** A log's strain is the number of logs that press on it, so it's more than that of any log that rests on it. Every pile has a key log, and its keys are exactly the logs under the most strain.
+- **Testing.** A test gives a log's true strain, and says "key" exactly when it's a key log of a jam.
+- **Prying.** Any held log that doesn't rest on another held log can be pried, and that includes every key. It starts to loosen, and prying it again doesn't delay that.
+- **Letting go.** When a pried log lets go, it sets running exactly the logs that pressed on it and that nothing else holds. It runs too, unless it has come to rest on another held log since the pry. That it lets go after a second and a half, and that those logs then float clear, is only tested.
+- **Hopping.** A hop at wood that's within three cells doesn't dunk you, even if you hop up to half a second late, and shove, test, pry or press `f` in between. Several quick hops, all aimed before the first, are only tested. From a log, a hop at wood that's there now does take you one to three cells that way. A hop from firm ground never dunks you.
+- **Balance.** If you stand still, only a running log can throw you, and only once your balance has run out. That takes a second and a half. A hop that lands restores it, and so does being anywhere but on a running log.
+- **Riding.** When you're on a log, you're where its wood is. Unless you hop or are thrown, it carries you until it reaches the mill, so a flood never takes it from under you.
+- **The score.** The timber that's delivered, lost, afloat and still stacked always adds up to the winter's cut. What's delivered is just the logs that reached the mill's boom, and a log that drifts there is counted at once. Timber is lost only while the water is at its height. How a log gets to the boom is only tested.
+- **Logs are solid.** No two ever overlap.
+- **Finishing.** The river is clear exactly when no timber is stacked and no log is held. Finishing then ends the drive or the round, and delivers all the timber that wasn't already lost. That its run to the boom always comes to an end is only tested, with up to a whole winter's cut afloat.
+- **Finishing costs nothing.** It never dunks you, and leaves your tests, wrong pries and time as they were. If the river isn't clear it changes only the news, and once play is over it changes nothing.
 
-And of the ice jams' own rules:
+### In the ice jams
+- **The opening jam.** A round opens with an empty gauge, and with all its logs in one jam. That has one key log, which alone holds at least three others. This is checked on every jam as it's built, and building goes on until one passes. That one always does is only tested.
+- **Wrong pries.** A pry is wrong exactly when it starts loosening a log that's in a jam and isn't a key. It then adds half the gauge, up to full. It's only tested that the log lets out no water when it goes, and that just these pries are counted and stick the peavey.
+- **The key is safe to pry.** Prying a jam's key log never counts as wrong, raises the water or sticks the peavey. With a free peavey the key always starts to loosen, whatever tests or wrong pries came before.
+- **A stuck peavey** does nothing but say so. Its countdown starts at eight seconds, and never shows more. That it then comes free is only tested.
+- **The cost of a test.** Testing a held log costs one test, unless it's marked as tested already. With none left, that's refused, and the log isn't marked. Other tests are free. It's only tested that a round starts with three, and that a freed log loses its mark. REVIEWS.md has a rare case where it doesn't.
+- **The rounds.** Going on to the next round changes no round, and drops or repeats none.
+- **The drive has none of this.** There, tests aren't counted, no pry is wrong and the peavey never sticks.
 
-- A round opens with an empty gauge, and with all its logs in one jam. That has one key log, which alone holds at least three others. This is checked on every jam as it's built, and building goes on until one passes. That one always does is only tested.
-- A pry is wrong exactly when it starts loosening a log that's in a jam and isn't a key. It then adds half the gauge, up to full, and sticks the peavey for eight seconds. That the log lets out no water when it goes is only tested.
-- Prying a jam's key log never counts as wrong, raises the water or sticks the peavey. With a free peavey it always works, whatever you've spent.
-- A stuck peavey does nothing but say so, and is never more than eight seconds from being free.
-- Testing a held log costs one test, unless it's already tested. With none left it's refused, and isn't marked. Other tests are free.
-- Going on to the next round changes no round, and drops or repeats none.
-- In the drive, tests aren't counted, no pry is wrong and the peavey never sticks.
-
-Finding the piles and their keys is proved to end, and never to panic. Elsewhere the proofs cover calls that return, and indexes and sums are checked at run time.
+Finding the piles and their keys is proved never to crash or hang. The rest of the game isn't: its rules are proved for every step that finishes, and its indexes and sums are checked as it runs.
 
 ## What's only tested
 - **That every jam can be reached.** On generated rivers, every place in the channel where a log could run aground is one hop from ground that you can get to dry, with no timber to help.

@@ -25,3 +25,35 @@ I found one small bug, and nothing that breaks SPEC.md.
 - **Erratic play:** 4,000 drives and 40,000 rounds, with tests, shoves, and right and wrong pries at random. Nothing panicked, no hop that `Safe` allowed was a dunking, and no log left the map or hung unheld for 45 seconds. Every four seconds, each key could be reached from both banks, and `f` on a clear river ended play with no dunking.
 - **Late hops:** about 180,000 runs of up to five hops by one picture, with shoves in between. None was a dunking.
 - **The proofs:** in a scratch copy, src/game.stet still proved when a wrong pry didn't stick the peavey, when Space on a log that rests on others did, and when a stuck peavey never came free. The real code does none of those. README.md called them proved.
+
+## 2027-01-07, a second review, of 30d114e
+The code hasn't changed since the review above, so its findings stand. I looked mostly at what the player sees, and found one more bug.
+
+### Bug
+**On a 16-color terminal, the stepping stones can't be seen, and about a third of the logs have no shape.** That's with `TERM` set to `xterm`, `linux` or `screen`. README.md asks only for a UTF-8 terminal. The drive and the ice jams both have it, and `NO_COLOR=1` gets around it.
+
+- **Input:** `TERM=xterm tmp/main --jams --river 278` at 80 by 24, with `COLORTERM`, `TMUX` and `NO_COLOR` unset, and then Enter.
+- **Right answer:** The stones and each log's ends show, as on the left. SPEC.md says that "a player who studies the pile can find" the key, and NOTES.md that "the pile is what it looks like". The instructions send the player out along the stones.
+- **What it did:** It drew the stones cyan on cyan, so they look like open water. It drew three of the logs red on red, as plain red bars, which are `#` on the right. These are the jam's lowest rows:
+
+      256 colors                            16 colors
+                ╰╯(════════)                          ╰╯(════════)
+                (════)(════)  (════)                  ############  ######
+                (════)  (══════════)                  (════)  (══════════)
+      ▗▖    ▗▖    ▟▙      ▟▙    ▗▖                      ▟▙      ▟▙
+
+  The two short logs that lie end to end look like one big red pine. Read that way, the right wedge bears 7 logs and the left one 6. They really bear 5 and 6, so Space on the right one says "Wrong pry!"
+- **How often:** Stones are never visible. Two such logs lie end to end in 131 of the 2,000 opening jams of rivers 1 to 400. Only in this one do they pass for a pine that changes the key.
+
+### For the owner to decide
+The first two are seen in round 1 of `--jams --river 7`, where `jjjjjjjlllk` leads to a wedged log that isn't the key.
+
+1. **A flood can come and go without being announced.** Any other news hides "FLOOD! It's taking your logs." for five seconds, and lost timber isn't shown until the panel. Pry that log 31 seconds in, and type `jhhh`. The news said "Wrong pry!", "She hauls!" and "A log is aground here", and never "FLOOD!". Meanwhile the flood took 730 of the round's 1,660 board feet.
+2. **The news says that the peavey is stuck for up to five seconds after it's free.** Pry that log at once, type `jhhh`, and press Space again 7.6 seconds later. The countdown went at 8 seconds, but "Your peavey is stuck." stayed until 12.6. A player who believes it waits while the water rises.
+3. **The gauge looks full six seconds before the flood.** Left alone, a round shows all ten cells at 54 seconds, and loses its first log at 60. README.md says that the water "fills the gauge in a minute". The early warning may be welcome, but a full gauge doesn't tell the player that logs are going, which adds to the first point.
+
+### What I tried
+- **Terminals:** 256 colors, 16 colors, `NO_COLOR`, `TERM=dumb` and no `TERM`. I also sent pasted text, mouse reports, Ctrl-S and letters outside ASCII, which didn't stop or end play. Space that ends a pause doesn't pry. At 60 by 20, the drive's tally fits, and `r` starts afresh.
+- **All 100,000 rivers that a drive can open on by chance:** none panicked, and each has a jam if it's left alone. Every rock, bar and stone can be reached from a bank with no timber to help.
+- **4,100 drives in real time,** by a bot that starts up to 90 seconds late and takes the piles in any order. From firm ground it always had a dry way to the key. All of its 40,339 pries let go, no log that was held elsewhere moved, and every drive emptied the river in time.
+- **The heaviest screen:** with 72 tested logs at 250 by 70, a tick and its frame took 8 ms in a `ui.Session`.

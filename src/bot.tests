@@ -33,7 +33,7 @@ pub fn route(
 
 // Makes five hops a second toward a goal, while the river goes on. With no way there yet, it keeps
 // its feet by any hop that lands. It gives up after ten seconds.
-fn go(edit game: Game, is_goal: fn(Cell) -> Bool) {
+pub fn go(edit game: Game, is_goal: fn(Cell) -> Bool) {
   for _ in 0..50 {
     if is_goal(game.driver.spot.cell) { return }
     river = game.drive.river

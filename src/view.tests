@@ -19,15 +19,19 @@ fn render(edit session: ui.Session, edit game: Game) -> Frame {
   frame
 }
 
-// Types some keys, lets a second go by, and returns the text on the screen.
-fn second_after(keys: Str, edit session: ui.Session, edit app: App) -> Text {
+// Types some keys, lets some ticks go by, and returns the text on the screen.
+fn ticks_after(keys: Str, ticks: Int, edit session: ui.Session, edit app: App) -> Text {
   session.send_keys(keys)
-  for _ in 0..10 {
+  for _ in 0..ticks {
     _ = render_app(edit session, edit app)
     session.advance(100ms)
   }
 
   render_app(edit session, edit app).text()
+}
+
+fn second_after(keys: Str, edit session: ui.Session, edit app: App) -> Text {
+  ticks_after(keys, 10, edit session, edit app)
 }
 
 test "the screen shows the river, the woods, the logs and the driver" {
@@ -580,10 +584,10 @@ fn is_past_the_rocks(game: Game) -> Bool {
   game.drive.afloat.all(log => log.y > last)
 }
 
-fn shows_timber(text: Str, delivered: Str, lost: Str) -> Bool {
+fn shows_timber(text: Str, delivered: Str, lost: Str, left: Str = "0") -> Bool {
   text.contains("Delivered {delivered} board feet")
     and text.contains("Lost to floods {lost} board feet")
-    and text.contains("Left on the river 0 board feet")
+    and text.contains("Left on the river {left} board feet")
 }
 
 test "f finishes a cleared round at once, and holding it down skips no panel" {
@@ -610,6 +614,41 @@ test "f delivers what a flood has left, and none of what it took" {
   bot.pry_keys_until(edit app.game, is_past_the_rocks)
   expect not app.game.is_over() and app.game.seconds_left() > 60
   expect shows_timber(just_after("f", edit session, edit app), "520", "1,140")
+}
+
+test "f stops where the timber would have jammed again, and play goes on from there" {
+  var app = App.new(2), session = ui.Session.new((80, 24))
+  app.resume()
+  for _ in 0..430 { app.game.tick() }
+  before = ticks_after("jj ", 20, edit session, edit app)
+  expect before.contains("Time 7:15") and before.contains("It's rolling!")
+
+  var waited = copy app.game
+  while waited.drive.is_clear() { waited.tick() }
+  text = just_after("f", edit session, edit app)
+  expect not text.contains("tally") and text.contains("Delivered 0 ft")
+  expect text.contains("Time 7:02") and text.contains("rows downstream ↓")
+  expect app.game.drive.afloat == waited.drive.afloat
+  expect app.game.driver.can_act() and app.game.driver.dunkings == 0
+  expect just_after("f", edit session, edit app).contains("There's still work to do.")
+}
+
+test "f delivers no timber that's too far from the mill for the time that's left" {
+  var app = in_round(1), session = ui.Session.new((80, 24))
+  for _ in 0..750 { app.game.tick() }
+  [short, pine] = app.game.drive.afloat.sorted_by(log => log.length) else panic("two are stranded")
+  bot.pry_and_run(edit app.game, short)
+  while not pine.covers(app.game.driver.spot.cell) {
+    bot.go(edit app.game, cell => pine.covers(cell))
+  }
+
+  while app.game.seconds_left() > 5 { app.game.tick() }
+  _ = ticks_after(" ", 15, edit session, edit app)
+  expect app.game.drive.is_clear()
+
+  (keys, ticks) = each(("", 35), ("f", 0))
+  panel = squeezed(ticks_after(keys, ticks, edit session, edit app))
+  expect shows_timber(panel, "160", "1,140", left: "360")
 }
 
 test "f keeps a driver on a rolling log dry, and works for one who's just been thrown" {

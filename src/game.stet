@@ -276,17 +276,19 @@ pub fn Game.pry(edit self) {
 // Skips the wait for a clear river's timber to reach the mill.
 pub fn Game.finish(edit self) {
   // It never dunks anyone, and costs nothing.
-  claim @driver.dunkings == old @driver.dunkings and @driver.can_act() == (old @driver).can_act()
-  claim @wrong_pries == old @wrong_pries and @tests_left == old @tests_left and @ticks == old @ticks
+  claim @driver.dunkings == old @driver.dunkings
+  claim if (old @driver).can_act() { @driver.can_act() }
+  claim @wrong_pries == old @wrong_pries and @tests_left == old @tests_left
 
-  // Wherever the driver is, a clear river delivers all that hasn't been lost. With any other, only
-  // the news changes.
+  // Wherever the driver is, a clear river goes on, with the clock, until a log is held or play is
+  // over. No flood comes unseen. With any other river, only the news changes.
   claim if (old self).is_over() {
     identical(self, old self)
   } else if (old @drive).is_clear() {
-    @is_over()
+    old @ticks < @ticks <= @time_limit()
+      and (@is_over() or not @drive.is_clear())
       and @drive.lost == old @drive.lost
-      and @drive.delivered == old @drive.cut - @drive.lost
+      and @driver.balance == driver.full_balance
   } else {
     @notice() == :work_to_do and identical(self, Game { ..old self, refused_at: @refused_at })
   }

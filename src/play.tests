@@ -330,24 +330,46 @@ test "left alone, a round's jam stands until the flood has taken it apart" {
   expect_sound(game)
 }
 
-test "finishing brings in all that's left, dry, whenever the river is clear" (seed: u16) {
+fn timber_and_water(drive: Drive) -> (List<Timber>, Int, Int, Int) {
+  (drive.afloat, drive.delivered, drive.lost, drive.water)
+}
+
+// Presses f in one copy of the game, and waits in another.
+fn expect_f_is_like_waiting(game: Game) {
+  var skipped = copy game, waited = copy game
+  skipped.finish()
+  while not waited.is_over() and held_logs(waited).is_empty() { waited.tick() }
+
+  expect skipped.ticks == waited.ticks and skipped.seconds_stuck() == waited.seconds_stuck()
+  expect skipped.driver.dunkings == game.driver.dunkings
+  if game.driver.can_act() {
+    expect skipped.driver.can_act() and skipped.driver.balance == full_balance
+  }
+
+  // They stay the same, so nothing that's hidden differs either.
+  for _ in 0..20 {
+    expect timber_and_water(skipped.drive) == timber_and_water(waited.drive)
+    skipped.tick()
+    waited.tick()
+  }
+}
+
+// The driver stays on each pried log, and so is in turn rolling, swimming, shivering and ashore.
+test "f leaves the timber and the clock as waiting would, whenever the river is clear" (seed: u16) {
   set_time_limit(120s)
-  var game = if seed % 6 == 5 { Game.generate(seed) } else { Game.ice_jam(seed, seed % 6) }
-  var finishes = 0
+  var game = if seed % 2 == 0 { Game.generate(seed) } else { Game.ice_jam(seed, seed % 5) }
+  var rng = random.new(seed), skips = 0
   while not game.is_over() {
     if next_job(game) is some(key) {
       game = Game.new(game.drive, key.cell(0))
       game.pry()
     } else if game.drive.stacked.is_empty() {
-      var finished = copy game
-      finished.finish()
-      expect finished.is_over() and finished.drive.delivered == game.drive.cut - game.drive.lost
-      expect finished.driver.dunkings == game.driver.dunkings
-      finishes += 1
+      expect_f_is_like_waiting(game)
+      skips += 1
     }
 
-    wait(edit game, 25)
+    wait(edit game, rng.between(15, 35))
   }
 
-  expect finishes > 0
+  expect skips > 0
 }

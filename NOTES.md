@@ -1,7 +1,7 @@
 # Notes
 
 ## Open questions
-- **Should `f` be able to score more than waiting would?** The river can be clear while logs are upstream of a rock that would catch them, or too far from the mill to get there in the time that's left. The ticket makes no exception for either, so `f` delivers them all. That matters in the drive: for a bot that pries at once, a clear river went on to catch another log in all of 500 drives, so an early `f` skips that work. It happened in none of 2,500 rounds of the ice jams. The offer could instead wait until every log is past the last rock or bar.
+None.
 
 ## Rules that must always hold
 The first six and the last three hold in both the drive and the ice jams.
@@ -15,7 +15,7 @@ The first six and the last three hold in both the drive and the ice jams.
 7. **Every round of the ice jams opens with one jam and one key log, and I can clear it, dry,** whatever tests I've spent or wrong pries I've made.
 8. **Prying a key log never counts as wrong.**
 9. **The ice jams' rules never reach the drive.** There, tests aren't counted and no pry is wrong.
-10. **Pressing `f` never gets me a dunking.**
+10. **`f` leaves the timber, the water and the clock as waiting would, and never gets me a dunking.**
 11. **While a log is held or timber is still stacked, `f` changes nothing but the news line.** Even the logs that a test has lit up stay lit.
 12. **A clear river is never skipped unless I press `f`.**
 
@@ -36,7 +36,9 @@ The first six and the last three hold in both the drive and the ice jams.
 - Water at its height carries off timber, and never ends the game. A flood takes one log at a time from the upstream end of a jam, and never the one that the driver is on.
 - The drive ends when no timber is left on the way, or when the time is up. Quitting prints the score.
 - While the river is clear, the news line offers `f`, after any warning or other news. It stops offering once the round or the drive is over.
-- `f` runs all the timber down to the boom, over any rock or sand, and takes no time off the clock. It works from anywhere, even in the water or with a stuck peavey, and costs nothing.
+- `f` works from anywhere, even in the water or with a stuck peavey, and costs only the time that it skips.
+- In that time the driver rides, swims or is swept up as usual, but no log throws them, and their balance is full afterward. News and a stuck peavey run out with the clock.
+- Skipped time doesn't use up a late hop's half second. Just after `f`, a hop with nowhere to land goes by what the screen showed before it.
 - When the river isn't clear, `f` says "There's still work to do.", which lasts as long as other news. A pried log is held until it lets go.
 - On the instructions, a round's panel or the tally, `f` does nothing.
 

@@ -15,7 +15,7 @@ It needs a UTF-8 terminal, and is best at 80 by 24 or larger. It saves nothing.
 | `z` `x` | Shove left or right: the log you're on, or from the ground, the nearest one on that side |
 | `t` | Test the log you're on for strain |
 | Space | Pry the log you're on |
-| `f` | Finish: once no timber is stacked at the landing and no log is held, send the rest to the mill without waiting |
+| `f` | Skip ahead: once no timber is stacked at the landing and no log is held, go straight to when a log is held again or play is over, as if you'd waited |
 | `p`, `?` or Esc | Pause, and show the instructions |
 | `i` | On the opening instructions, switch between the drive and the ice jams |
 | `q` | Quit |
@@ -56,8 +56,8 @@ The proofs are about the game's rules, and count time in ticks. For all of them,
 - **Riding.** When you're on a log, you're where its wood is. Unless you hop or are thrown, it carries you until it reaches the mill, so a flood never takes it from under you.
 - **The score.** The timber that's delivered, lost, afloat and still stacked always adds up to the winter's cut. What's delivered is just the logs that reached the mill's boom, and a log that drifts there is counted at once. Timber is lost only while the water is at its height. How a log gets to the boom is only tested.
 - **Logs are solid.** No two ever overlap.
-- **Finishing.** The river is clear exactly when no timber is stacked and no log is held. Finishing then ends the drive or the round, and delivers all the timber that wasn't already lost. That its run to the boom always comes to an end is only tested, with up to a whole winter's cut afloat.
-- **Finishing costs nothing.** It never dunks you, and leaves your tests, wrong pries and time as they were. If the river isn't clear it changes only the news, and once play is over it changes nothing.
+- **Skipping ahead.** The river is clear exactly when no timber is stacked and no log is held. `f` then moves the clock on, never past the time limit, and stops only with a log held or play over. No timber is lost meanwhile. That it stops at the first such moment, with the timber, the water and the clock just as waiting leaves them, is only tested.
+- **Skipping is safe.** It never dunks you, ends with your balance full, and leaves your tests and wrong pries as they were. If the river isn't clear it changes only the news, and once play is over it changes nothing.
 
 ### In the ice jams
 - **The opening jam.** A round opens with an empty gauge, and with all its logs in one jam. That has one key log, which alone holds at least three others. This is checked on every jam as it's built, and building goes on until one passes. That one always does is only tested.

@@ -70,6 +70,10 @@ spec fn has_pried_log(logs: [Timber]) -> Bool {
   any log in logs { log.motion is :loosening(_, _) }
 }
 
+spec fn is_all_adrift(river: River, logs: [Timber]) -> Bool {
+  every log in logs { not log.is_aground(river) }
+}
+
 pub spec fn are_apart(logs: [Timber]) -> Bool {
   every a in 0..logs.size {
     every b in 0..logs.size {
@@ -140,6 +144,7 @@ pub fn Drive.tick(edit self, spared: Cell? = none) -> Int {
   // A log that drifts to the boom is counted at once, and only a flood loses timber.
   claim every log in @afloat { log.bottom() < @river.boom_row() or log.id == old @next_id }
   claim @lost == old @lost or @water == flood.crest
+  claim if is_all_adrift(@river, old @afloat) { @lost == old @lost }
 
   // The driver's log leaves the river only at the mill.
   claim every log in old @afloat {
@@ -166,19 +171,6 @@ pub fn Drive.tick(edit self, spared: Cell? = none) -> Int {
   @deliver()
   if @rng.chance(launch_chance) { @launch() }
   released
-}
-
-// Sends all the timber down in one run, which lasts to the boom, so nothing catches it on the way.
-pub fn Drive.run_to_mill(edit self) {
-  proved require @is_clear()
-  claim @is_finished() and @lost == old @lost
-  claim @delivered == old @delivered + (old @afloat).sum(log => board_feet(log.length))
-
-  for at in 0..@afloat.size { @afloat[at].motion = :running(@river.boom_row()) }
-  while not @afloat.is_empty() {
-    @flow()
-    @deliver()
-  }
 }
 
 // A pole can move a log one cell sideways, unless it's holding others back.
@@ -269,6 +261,7 @@ fn Drive.loosen(edit self) -> Int {
   claim @afloat.size == (old @afloat).size
   claim every at, log in old @afloat { @afloat[at] == Timber { ..log, motion: @afloat[at].motion } }
   claim has_pried_log(old @afloat) or @afloat == old @afloat
+  claim if is_all_adrift(@river, old @afloat) { is_all_adrift(@river, @afloat) }
 
   var released = 0
   for at in 0..@afloat.size {
@@ -324,6 +317,8 @@ fn Drive.let_go(edit self, key: Size, lets_out_water: Bool) -> Int {
 
 // Moves the water's level, and returns whether it's time for the flood to take a log.
 fn Drive.rise(edit self) -> Bool {
+  claim if is_all_adrift(@river, @afloat) { not result }
+
   stacked = pile.piles(@river, @afloat).sum(found => found.members.size - 1)
   @water = match @mode {
     :drive => flood.next_level(@water, stacked)

@@ -221,30 +221,3 @@ test "the river isn't clear until a jam's pried key, or a stranded log, has let 
 
   expect drive.is_clear() and not drive.is_finished()
 }
-
-test "a run to the mill brings in even a big pine that would have wedged" {
-  var drive = drive_in(with_run_out(above_a_rock))
-  expect drive.is_clear()
-  drive.run_to_mill()
-  expect drive.is_finished() and drive.delivered == 360
-}
-
-test "a run to the mill brings in a whole winter's cut, crowded below the dam" (seed: Seed) {
-  set_time_limit(120s)
-  winter = Drive.generate(seed)
-  var logs = List<Timber>(), rng = random.new(seed)
-  while winter.stacked.get(logs.size) is some(length) {
-    lie: timber.Lie = if rng.chance(0.3) { :along } else { :across }
-    log = Timber { id: logs.size, x: rng.between(2, 33), y: rng.between(1, 40), lie, length }
-    if current.is_in_open_water(winter.river, log)
-        and not log.is_aground(winter.river)
-        and current.has_room(logs, log) {
-      logs.push(log)
-    }
-  }
-
-  var drive = Drive.new(winter.river, logs, [], rng)
-  expect drive.is_clear()
-  drive.run_to_mill()
-  expect drive.is_finished() and drive.delivered == 14_120
-}

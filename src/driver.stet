@@ -193,6 +193,8 @@ pub fn Driver.hop(edit self, river: River, logs: [Timber], direction: Direction)
   :dunked
 }
 
+pub fn Driver.steady(edit self) { @balance = full_balance }
+
 fn Driver.fall_in(edit self, cell: Cell) {
   @spot = Spot { cell, footing: :swimming(stroke_ticks) }
   @dunkings += 1

@@ -47,6 +47,8 @@ pub type Game {
   pub readonly drive: Drive,
   pub readonly driver: Driver,
   pub readonly ticks: Int = 0,
+  // The same, without those that were skipped. The half second for a late hop goes by these.
+  ticks_shown: Int = 0,
   // The ids of the held logs that have been tested, whose strain stays on show.
   pub readonly tested: List<Int> = [],
   // This is none in the drive, which doesn't count tests.
@@ -109,7 +111,7 @@ pub fn Game.is_over(self) -> Bool { @drive.is_finished() or @ticks >= @time_limi
 
 // What's on the screen.
 spec fn Game.picture(self) -> Glimpse {
-  Glimpse { logs: @drive.afloat, from: @driver.spot, tick: @ticks }
+  Glimpse { logs: @drive.afloat, from: @driver.spot, tick: @ticks_shown }
 }
 
 pub fn Game.tick(edit self) {
@@ -131,16 +133,23 @@ pub fn Game.tick(edit self) {
     identical(self, old self)
   } else {
     @ticks == old @ticks + 1
+      and @ticks_shown == old @ticks_shown + 1
       and @driver.glimpses.has((old self).picture())
       and every seen in old @driver.glimpses {
-        if @ticks - seen.tick <= ticks_per_second / 2 { @driver.glimpses.has(seen) }
+        if @ticks_shown - seen.tick <= ticks_per_second / 2 { @driver.glimpses.has(seen) }
       }
   }
 
   if @is_over() { return }
-  @driver.glimpse(@drive.afloat, @ticks)
+  @driver.glimpse(@drive.afloat, @ticks_shown)
+  @ticks_shown += 1
+  @driver.forget_old_glimpses(@ticks_shown)
+  @advance()
+}
+
+// A tick of the clock, the river and the driver, whether it's shown or skipped.
+fn Game.advance(edit self) {
   @ticks += 1
-  @driver.forget_old_glimpses(@ticks)
   released = @drive.tick(@driver.spot.cell)
   prove @driver.spot.fits(@drive.afloat)
   @driver.ride(@drive.river, @drive.afloat)
@@ -187,12 +196,12 @@ pub fn a_late_hop_is_dry(take game: Game, direction: Direction, events: [Meanwhi
   proved require has_wood_ahead(game.drive.afloat, game.driver.spot.cell, direction)
   claim result
 
-  spec start = game.ticks
+  spec start = game.ticks_shown
   for done, event in events {
-    invariant game.ticks <= start + events[..done].count(each => each is :tick)
+    invariant game.ticks_shown <= start + events[..done].count(each => each is :tick)
 
     // The wood is still on the screen, or in a picture from the tick when it was seen.
-    invariant (game.ticks == start and game.picture().has_wood_ahead(direction))
+    invariant (game.ticks_shown == start and game.picture().has_wood_ahead(direction))
       or any seen in game.driver.glimpses { seen.tick == start and seen.has_wood_ahead(direction) }
 
     match event {
@@ -273,7 +282,7 @@ pub fn Game.pry(edit self) {
   })
 }
 
-// Skips the wait for a clear river's timber to reach the mill.
+// Skips the wait on a clear river, until a log is held or play is over.
 pub fn Game.finish(edit self) {
   // It never dunks anyone, and costs nothing.
   claim @driver.dunkings == old @driver.dunkings
@@ -300,18 +309,20 @@ pub fn Game.finish(edit self) {
   }
 
   @refused_at = none
-  @driver.glimpse(@drive.afloat, @ticks)
-  @drive.run_to_mill()
+  @driver.glimpse(@drive.afloat, @ticks_shown)
 
-  // A driver who was on a log steps onto the boom, and is steady again.
-  @driver.ride(@drive.river, @drive.afloat)
-  if @driver.can_act() { @driver.tick(@drive.river, @drive.afloat) }
+  // The player can't hop meanwhile, so no log may throw the driver.
+  @driver.steady()
+  while @drive.is_clear() and not @is_over() {
+    @advance()
+    @driver.steady()
+  }
 }
 
 pub fn Game.shove(edit self, side: Side) {
   if not @driver.can_act() { return }
   at = @driver.at_pole(@drive.afloat, side) else return @tell(:no_log_at_pole)
-  @driver.glimpse(@drive.afloat, @ticks)
+  @driver.glimpse(@drive.afloat, @ticks_shown)
   match @drive.shove(at, side) {
     :moved => @driver.ride(@drive.river, @drive.afloat)
     :blocked => @tell(:no_room)

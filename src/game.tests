@@ -1,5 +1,6 @@
 import random
 import ./app { App }
+import ./current
 import ./pictures { drive_in, letters, two_rocks, with_run_out }
 import ./river { River }
 import ./timber { Timber }
@@ -458,8 +459,10 @@ test "finishing a drive adds its last three logs to the tally" {
   game.ticks = season_ticks - 120 * ticks_per_second
   expect game.drive.delivered == 13_620 and not game.is_over()
 
+  var waited = copy game
+  while not waited.is_over() { waited.tick() }
   game.finish()
-  expect game.is_over() and game.seconds_left() == 120
+  expect game.is_over() and game.ticks == waited.ticks
   tally = wording.tally(App { river_number: 2, game, is_paused: false })
   expect tally.contains("Delivered            14,120 board feet")
   expect tally.contains("Left on the river         0 board feet")
@@ -477,6 +480,58 @@ test "finishing works with a stuck peavey, costs nothing, and leaves a rider on 
   expect game.is_over() and game.drive.delivered == 430
   expect game.wrong_pries == 1 and game.tests_left == 3 and game.driver.dunkings == 0
   expect game.place() == (8, game.drive.river.boom_row()) and game.driver.spot.footing == :ground
+}
+
+const pine_above_a_rock = """
+  #============#
+  #...AAAAAA...#
+  #.BBB........#
+  #............#
+  #............#
+  #............#
+  #.....*......#
+  """
+
+test "a hop at wood that was on the screen just before f is dry, for half a second" {
+  var game = game_in(with_run_out(pine_above_a_rock), 4, 1)
+  game.finish()
+  expect game.ticks > 5 and game.driver.aim(game.drive.river, game.drive.afloat, :down) is none
+
+  (ticks, dunkings) = each((0, 0), (5, 0), (6, 1))
+  game.run(ticks)
+  game.hop(:down)
+  expect game.driver.dunkings == dunkings
+}
+
+test "a swimmer goes on swimming through the time that's skipped" {
+  var skipped = game_in(with_run_out(pine_above_a_rock), 9, 1)
+  skipped.hop(:right)
+  var waited = copy skipped
+  skipped.finish()
+  waited.run(skipped.ticks)
+  expect skipped.driver.spot == waited.driver.spot and skipped.place() == (13, 1)
+  expect skipped.driver.dunkings == 1
+}
+
+test "f skips ahead with a whole winter's cut crowded below the dam" (seed: u16) {
+  set_time_limit(120s)
+  winter = Drive.generate(seed)
+  var logs = List<Timber>(), rng = random.new(seed)
+  while winter.stacked.get(logs.size) is some(length) {
+    lie: timber.Lie = if rng.chance(0.3) { :along } else { :across }
+    log = Timber { id: logs.size, x: rng.between(2, 33), y: rng.between(1, 40), lie, length }
+    if current.is_in_open_water(winter.river, log)
+        and not log.is_aground(winter.river)
+        and current.has_room(logs, log) {
+      logs.push(log)
+    }
+  }
+
+  var skipped = Game.new(Drive.new(winter.river, logs, [], rng), logs[0].cell(0))
+  var waited = copy skipped
+  skipped.finish()
+  while waited.drive.is_clear() and not waited.is_over() { waited.tick() }
+  expect skipped.ticks == waited.ticks > 0 and skipped.drive.afloat == waited.drive.afloat
 }
 
 test "a refusal to finish lasts as long as other news, and gives way to the next" {

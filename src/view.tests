@@ -591,9 +591,10 @@ fn shows_timber(text: Str, delivered: Str, lost: Str, left: Str = "0") -> Bool {
 }
 
 test "f finishes a cleared round at once, and holding it down skips no panel" {
-  var app = in_round(1), session = ui.Session.new((80, 24))
+  var app = in_round(1), session = ui.Session.new(each((60, 20), (80, 24)))
   bot.pry_keys_until(edit app.game, game => is_past_the_rocks(game) and game.notice() is none)
-  expect news_on(app.game).ends_with("to go. Press f to finish.")
+  offer = "Running clear, with {app.game.drive.afloat.size} logs to go. Press f to skip ahead."
+  expect just_after("", edit session, edit app).contains(offer)
 
   panel = just_after("fff", edit session, edit app)
   expect panel.contains("Round 1 of 5 is over") and shows_timber(panel, "1,660", "0")
@@ -623,12 +624,13 @@ test "f stops where the timber would have jammed again, and play goes on from th
   before = ticks_after("jj ", 20, edit session, edit app)
   expect before.contains("Time 7:15") and before.contains("It's rolling!")
 
+  row = app.game.driver.spot.cell.y
   var waited = copy app.game
   while waited.drive.is_clear() { waited.tick() }
   text = just_after("f", edit session, edit app)
   expect not text.contains("tally") and text.contains("Delivered 0 ft")
-  expect text.contains("Time 7:02") and text.contains("rows downstream ↓")
-  expect app.game.drive.afloat == waited.drive.afloat
+  expect text.contains("Time 7:02") and text.contains("JAM of 3 logs here")
+  expect app.game.driver.spot.cell.y > row + 6 and app.game.drive.afloat == waited.drive.afloat
   expect app.game.driver.can_act() and app.game.driver.dunkings == 0
   expect just_after("f", edit session, edit app).contains("There's still work to do.")
 }
@@ -649,6 +651,26 @@ test "f delivers no timber that's too far from the mill for the time that's left
   (keys, ticks) = each(("", 35), ("f", 0))
   panel = squeezed(ticks_after(keys, ticks, edit session, edit app))
   expect shows_timber(panel, "160", "1,140", left: "360")
+}
+
+test "f brings in a cleared round from a log that's about to throw the driver" {
+  var app = in_round(1), session = ui.Session.new((60, 20))
+  while not is_past_the_rocks(app.game) {
+    logs = copy app.game.drive.afloat
+    if pile.piles(app.game.drive.river, logs).first() is some(found) {
+      app.game = Game.new(app.game.drive, logs[found.key_logs(logs)[0]].cell(1))
+      app.game.pry()
+    }
+
+    app.game.tick()
+  }
+
+  last = app.game.drive.afloat.min_by(log => log.y) else panic("logs are still afloat")
+  app.game = Game.new(app.game.drive, last.cell(1))
+  expect ticks_after("", 14, edit session, edit app).contains("It's rolling! Hop! █░")
+
+  expect shows_timber(just_after("f", edit session, edit app), "1,660", "0")
+  expect app.game.driver.dunkings == 0
 }
 
 test "f keeps a driver on a rolling log dry, and works for one who's just been thrown" {
@@ -769,5 +791,5 @@ test "the offer to finish waits for other news, but f doesn't" {
   expect hasty.drive.delivered == 180
 
   for _ in 0..50 { game.tick() }
-  expect news_on(game) == "The drive is running clear, with 2 logs to go. Press f to finish."
+  expect news_on(game) == "Running clear, with 2 logs to go. Press f to skip ahead."
 }

@@ -166,8 +166,11 @@ pub const flooding = "FLOOD! It's taking your logs."
 
 pub fn all_clear(game: Game) -> Text {
   count = game.drive.afloat.size + game.drive.stacked.size
-  offer = if game.drive.is_clear() and not game.is_over() { " Press f to finish." } else { "" }
-  "The drive is running clear, with {logs(count)} to go.{offer}"
+  if game.drive.is_clear() and not game.is_over() {
+    "Running clear, with {logs(count)} to go. Press f to skip ahead."
+  } else {
+    "The drive is running clear, with {logs(count)} to go."
+  }
 }
 
 // `rows_below` is how far downstream of the driver the pile is caught.

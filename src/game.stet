@@ -58,7 +58,7 @@ pub type Game {
   stuck_until: Int = 0,
   // The latest notice, and the tick when it was given.
   told: (Notice, Int)? = none,
-  // The tick when finishing was refused, if there's been no notice since. It's kept apart from
+  // The tick when skipping was refused, if there's been no notice since. It's kept apart from
   // `told`, so that it doesn't put out a test's lights.
   refused_at: Int? = none,
 }
@@ -187,7 +187,7 @@ pub fn Game.hop(edit self, direction: Direction) {
 }
 
 // What can happen between seeing wood and hopping at it.
-pub type Meanwhile = tick | shove(Side) | pry | test_strain | finish
+pub type Meanwhile = tick | shove(Side) | pry | test_strain | skip_ahead
 
 // This is only here for its claim: a player who sees wood, and hops at it up to half a second
 // later, isn't dunked by that hop, whatever else they've done in between.
@@ -209,7 +209,7 @@ pub fn a_late_hop_is_dry(take game: Game, direction: Direction, events: [Meanwhi
       :shove(side) => game.shove(side)
       :pry => game.pry()
       :test_strain => game.test_strain()
-      :finish => game.finish()
+      :skip_ahead => game.skip_ahead()
     }
   }
 
@@ -283,7 +283,7 @@ pub fn Game.pry(edit self) {
 }
 
 // Skips the wait on a clear river, until a log is held or play is over.
-pub fn Game.finish(edit self) {
+pub fn Game.skip_ahead(edit self) {
   // It never dunks anyone, and costs nothing.
   claim @driver.dunkings == old @driver.dunkings
   claim if (old @driver).can_act() { @driver.can_act() }

@@ -441,7 +441,7 @@ test "when the first key leaves two jams, the smaller one's key isn't wrong" {
   expect game.notice() == :gave and game.wrong_pries == 0
 }
 
-test "finishing a drive adds its last three logs to the tally" {
+test "skipping to the end of a drive adds its last three logs to the tally" {
   pond = River.stretch(26, 80)
   var logs = List<Timber>(), others = copy Drive.generate(2).stacked
   for (x, length) in [(10, 3), (14, 4), (19, 5)] {
@@ -461,14 +461,14 @@ test "finishing a drive adds its last three logs to the tally" {
 
   var waited = copy game
   while not waited.is_over() { waited.tick() }
-  game.finish()
+  game.skip_ahead()
   expect game.is_over() and game.ticks == waited.ticks
   tally = wording.tally(App { river_number: 2, game, is_paused: false })
   expect tally.contains("Delivered            14,120 board feet")
   expect tally.contains("Left on the river         0 board feet")
 }
 
-test "finishing works with a stuck peavey, costs nothing, and leaves a rider on the boom" {
+test "skipping works with a stuck peavey, costs no test, and leaves a rider on the boom" {
   var game = round_in("#============#\n#.CCC.DDD....#\n#..AAAA.BBB..#\n#..o*....*.o.#", 6, 2)
   game.pry()
   game.hop(:right)
@@ -476,7 +476,7 @@ test "finishing works with a stuck peavey, costs nothing, and leaves a rider on 
   game.run(15)
   expect game.seconds_stuck() > 0
 
-  game.finish()
+  game.skip_ahead()
   expect game.is_over() and game.drive.delivered == 430
   expect game.wrong_pries == 1 and game.tests_left == 3 and game.driver.dunkings == 0
   expect game.place() == (8, game.drive.river.boom_row()) and game.driver.spot.footing == :ground
@@ -494,7 +494,7 @@ const pine_above_a_rock = """
 
 test "a hop at wood that was on the screen just before f is dry, for half a second" {
   var game = game_in(with_run_out(pine_above_a_rock), 4, 1)
-  game.finish()
+  game.skip_ahead()
   expect game.ticks > 5 and game.driver.aim(game.drive.river, game.drive.afloat, :down) is none
 
   (ticks, dunkings) = each((0, 0), (5, 0), (6, 1))
@@ -507,7 +507,7 @@ test "a swimmer goes on swimming through the time that's skipped" {
   var skipped = game_in(with_run_out(pine_above_a_rock), 9, 1)
   skipped.hop(:right)
   var waited = copy skipped
-  skipped.finish()
+  skipped.skip_ahead()
   waited.run(skipped.ticks)
   expect skipped.driver.spot == waited.driver.spot and skipped.place() == (13, 1)
   expect skipped.driver.dunkings == 1
@@ -529,20 +529,20 @@ test "f skips ahead with a whole winter's cut crowded below the dam" (seed: u16)
 
   var skipped = Game.new(Drive.new(winter.river, logs, [], rng), logs[0].cell(0))
   var waited = copy skipped
-  skipped.finish()
+  skipped.skip_ahead()
   while waited.drive.is_clear() and not waited.is_over() { waited.tick() }
   expect skipped.ticks == waited.ticks > 0 and skipped.drive.afloat == waited.drive.afloat
 }
 
-test "a refusal to finish lasts as long as other news, and gives way to the next" {
+test "a refusal to skip lasts as long as other news, and gives way to the next" {
   var game = round_in(small_jam, 7, 3)
-  game.finish()
+  game.skip_ahead()
   game.run(notice_ticks - 1)
   expect game.notice() == :work_to_do
   game.tick()
   expect game.notice() is none
 
-  game.finish()
+  game.skip_ahead()
   game.pry()
   expect game.notice() == :gave
 }

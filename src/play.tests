@@ -337,7 +337,7 @@ fn timber_and_water(drive: Drive) -> (List<Timber>, Int, Int, Int) {
 // Presses f in one copy of the game, and waits in another.
 fn expect_f_is_like_waiting(game: Game) {
   var skipped = copy game, waited = copy game
-  skipped.finish()
+  skipped.skip_ahead()
   while not waited.is_over() and held_logs(waited).is_empty() { waited.tick() }
 
   expect skipped.ticks == waited.ticks and skipped.seconds_stuck() == waited.seconds_stuck()

@@ -79,7 +79,7 @@ fn play(edit game: Game) {
   if ui.is_pressed(:char('x')) { game.shove(:right) }
   if ui.is_pressed(:char('t')) { game.test_strain() }
   if ui.is_pressed(:char(' ')) { game.pry() }
-  if ui.is_pressed(:char('f')) { game.finish() }
+  if ui.is_pressed(:char('f')) { game.skip_ahead() }
 }
 
 fn draw(app: App) {

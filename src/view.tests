@@ -770,7 +770,7 @@ test "f neither puts out a test's lights nor keeps them on" {
   game.test_strain()
   expect_f_only_says_there_is_work(game)
   for _ in 0..50 {
-    game.finish()
+    game.skip_ahead()
     expect lit_logs(game) == [2, 3, 4]
     game.tick()
   }
@@ -778,7 +778,7 @@ test "f neither puts out a test's lights nor keeps them on" {
   expect lit_logs(game) == []
 }
 
-test "the offer to finish waits for other news, but f doesn't" {
+test "the offer to skip waits for other news, but f doesn't" {
   picture = with_run_out("#============#\n#BBB.........#\n#AAA.........#\n##...........#", 60)
   var game = Game.new(drive_in(picture, each(Mode.all)), Cell { x: 1, y: 2 })
   game.pry()
@@ -787,7 +787,7 @@ test "the offer to finish waits for other news, but f doesn't" {
   expect news_on(game) == "She hauls! 2 logs let go at once."
 
   var hasty = copy game
-  hasty.finish()
+  hasty.skip_ahead()
   expect hasty.drive.delivered == 180
 
   for _ in 0..50 { game.tick() }

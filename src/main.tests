@@ -2,7 +2,9 @@
 import sockets { FakeSignals }
 import system { FakeEnv, FakeLog, FakeStdin, FakeStdout }
 import unix { FakeTerminal }
+import extra/tui
 import ./jam
+import ./tiles
 
 with Env = FakeEnv { vars: Map(), arguments: ["--river", "7"] },
   Log = FakeLog.new(),
@@ -60,4 +62,25 @@ test "--jams needs no river" {
   Env.arguments = ["--jams"]
   Stdin.after(1s, "q")
   expect main() == 0 and Stdout.out.contains("Ice Jams: river ")
+}
+
+// What was on the screen just before the program gave the terminal back.
+fn last_screen() -> tui.Frame {
+  (shown, _) = Stdout.out.cut_bytes("\x1b[?1049l")
+  var pane = tui.Pane.new(80, 24, 0)
+  _ = pane.push(shown)
+  pane.frame(0)
+}
+
+test "a terminal with 16 colors or 256 shows river 278's stones, and both ends of every log" {
+  run_as_written()
+  Env.arguments = ["--jams", "--river", "278"]
+  Env.vars["TERM"] = each("xterm-256color", "xterm", "linux", "screen")
+  Stdin.after(1s, "\r")
+  Stdin.after(2s, "q")
+  expect main() == 0
+
+  text = tiles.visible_text(last_screen())
+  expect text.count("▗▖") == 3 and text.contains("(════)(════)")
+  expect text.count("(") + text.count("╭╮") == 10 and text.count(")") + text.count("╰╯") == 10
 }

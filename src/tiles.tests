@@ -74,3 +74,13 @@ pub fn Tile.terrain(self) -> Terrain {
   if @text.contains("▟") or @text.contains("█") { return :rock }
   if @style.background is :numbered(24 | 25) { :water } else { :bank }
 }
+
+// The frame's text, with a space for each character that's drawn in its background's color.
+pub fn visible_text(frame: Frame) -> Text {
+  lines = frame.runs().map(runs => runs.map(run => {
+    is_hidden = run.style.color == run.style.background and run.style.color is not :usual
+    if is_hidden { " ".repeat(run.text.char_count()) } else { run.text }
+  }).join(""))
+
+  lines.join("\n")
+}

@@ -1,6 +1,6 @@
 // Reads the river off a frame as a player would, for tests. It doesn't use the Camera: it finds the
 // driver's `@`, and counts cells from there.
-import extra/tui { Frame, Style }
+import extra/tui { Color, Frame, Style }
 import ./gauges { map_columns }
 import ./grid { Cell }
 import ./river { Terrain }
@@ -75,10 +75,23 @@ pub fn Tile.terrain(self) -> Terrain {
   if @style.background is :numbered(24 | 25) { :water } else { :bank }
 }
 
+// The Linux console has no bright backgrounds, so a bright color counts as its plain one.
+table hue(color: Color) -> Color {
+  :numbered(0 | 8)  => :black
+  :numbered(1 | 9)  => :red
+  :numbered(2 | 10) => :green
+  :numbered(3 | 11) => :yellow
+  :numbered(4 | 12) => :blue
+  :numbered(5 | 13) => :magenta
+  :numbered(6 | 14) => :cyan
+  :numbered(7 | 15) => :white
+  else              => color
+}
+
 // The frame's text, with a space for each character that's drawn in its background's color.
 pub fn visible_text(frame: Frame) -> Text {
   lines = frame.runs().map(runs => runs.map(run => {
-    is_hidden = run.style.color == run.style.background and run.style.color is not :usual
+    is_hidden = hue(run.style.color) == hue(run.style.background) and run.style.color is not :usual
     if is_hidden { " ".repeat(run.text.char_count()) } else { run.text }
   }).join(""))
 

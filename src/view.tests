@@ -1,11 +1,14 @@
 // A Session runs the view with no terminal.
+import colors
 import random
 import ./bot
 import ./drive { Drive }
+import ./flood
 import ./grid { Cell, Side }
+import ./jam
 import ./mode { Mode }
 import ./pictures { drive_in, letters, two_rocks, with_run_out }
-import ./tiles { Tile, tiles_on }
+import ./tiles { Tile, tiles_on, visible_text }
 import ./timber { Timber }
 
 fn render_app(edit session: ui.Session, edit app: App) -> Frame {
@@ -88,8 +91,8 @@ fn on_a_key_log(seed: Int) -> Game {
   loop {
     for _ in 0..50 { _ = drive.tick() }
     piles = pile.piles(drive.river, drive.afloat)
-    jam = piles.first_where(found => found.members.size >= 8) else continue
-    return Game.new(drive, drive.afloat[jam.key_logs(drive.afloat)[0]].cell(1))
+    big = piles.first_where(found => found.members.size >= 8) else continue
+    return Game.new(drive, drive.afloat[big.key_logs(drive.afloat)[0]].cell(1))
   }
 }
 
@@ -792,4 +795,56 @@ test "the offer to skip waits for other news, but f doesn't" {
 
   for _ in 0..50 { game.tick() }
   expect news_on(game) == "Running clear, with 2 logs to go. Press f to skip ahead."
+}
+
+// What a terminal with this palette makes of the game's screen.
+fn on_terminal(take game: Game, size: (Int, Int), palette: colors.ColorSupport) -> Frame {
+  var session = ui.Session.new(size), display = tui.Display.new(tui.Modes { palette })
+  var pane = tui.Pane.new(size.0, size.1, 0)
+  _ = pane.push(display.draw(render(edit session, edit game)))
+  pane.frame(0)
+}
+
+fn expect_every_mark_shows(game: Game) {
+  for size in [(80, 24), (115, 50)] {
+    plain = on_terminal(game, size, :no_color).text()
+    for palette in [colors.ColorSupport.ansi16, :ansi256] {
+      expect squeezed(visible_text(on_terminal(game, size, palette))) == squeezed(plain)
+    }
+  }
+}
+
+test "every mark shows in any palette, as a flooding jam is tested, loosens and runs" (seed: u16) {
+  set_time_limit(120s)
+  var drive = if seed % 2 == 0 { on_a_key_log(seed).drive } else { jam.generate(seed, seed % 5) }
+  while drive.water < flood.crest { _ = drive.tick() }
+  logs = copy drive.afloat
+  biggest =
+    pile.piles(drive.river, logs).max_by(found => found.members.size) else panic("it floods")
+  var game = Game.new(drive, logs[biggest.key_logs(logs)[0]].cell(1))
+  game.test_strain()
+  expect_every_mark_shows(game)
+
+  // The driver stays on the log, and so is thrown, swims and shivers.
+  game.pry()
+  for _ in 0..12 {
+    for _ in 0..7 { game.tick() }
+    expect_every_mark_shows(game)
+  }
+}
+
+test "every mark shows in any palette, on each log of a jam that's tested" {
+  drive = each(on_a_key_log(1).drive, jam.generate(278, 0), jam.generate(278, 4))
+  for log in drive.afloat {
+    var game = Game.new(drive, log.cell(0))
+    game.test_strain()
+    expect_every_mark_shows(game)
+  }
+}
+
+test "every mark shows in any palette, from the dam to the mill" {
+  drive = on_a_key_log(4).drive
+  for y in 0..=drive.river.boom_row() by 16 {
+    expect_every_mark_shows(Game.new(drive, Cell { x: drive.river.rows[y].shore(:left), y }))
+  }
 }

@@ -4,7 +4,7 @@
 None.
 
 ## Rules that must always hold
-The first six and the last three hold in both the drive and the ice jams.
+The first six, and those from 10 on, hold in both the drive and the ice jams.
 
 1. **The pile is what it looks like.** A log is held only if it lies against rock, sand or bank, or against a log that's held. The key log is the one that the most logs press on.
 2. **Freeing a log releases just the logs that it was holding.** The rest stay where they are.
@@ -18,6 +18,7 @@ The first six and the last three hold in both the drive and the ice jams.
 10. **`f` leaves the timber, the water and the clock as waiting would, and never gets me a dunking.**
 11. **While a log is held or timber is still stacked, `f` changes nothing but the news line.** Even the logs that a test has lit up stay lit.
 12. **A clear river is never skipped unless I press `f`.**
+13. **I can read the pile and see the stones with 16 colors, 256 or none.** No mark is drawn in its background's color.
 
 ## Other rules
 - A jam is two or more held logs that rest on one another. A single stranded log doesn't raise the water.
@@ -34,6 +35,7 @@ The first six and the last three hold in both the drive and the ice jams.
 - A pole can't move a held log that others rest on. Shoving a pried log cancels the pry.
 - The water shows over the banks, ankle deep, well before it's at its height. That does no harm.
 - Water at its height carries off timber, and never ends the game. A flood takes one log at a time from the upstream end of a jam, and never the one that the driver is on.
+- With 16 colors, ordinary logs are black with light marks, and only the big pines are red.
 - The drive ends when no timber is left on the way, or when the time is up. Quitting prints the score.
 - While the river is clear, the news line offers `f`, after any warning or other news. It stops offering once the round or the drive is over.
 - `f` works from anywhere, even in the water or with a stuck peavey, and costs only the time that it skips.

@@ -7,7 +7,7 @@ Bring a winter's timber down a northern river to the mill. Hop from log to log, 
     tmp/main --river 2    # a river that you can come back to
     tmp/main --jams       # the ice jams, with or without --river
 
-It needs a UTF-8 terminal, and is best at 80 by 24 or larger. It saves nothing.
+It needs a UTF-8 terminal, with 256 colors, 16 or none, and is best at 80 by 24 or larger. It saves nothing.
 
 | Key | What it does |
 |-|-|
@@ -76,6 +76,7 @@ Finding the piles and their keys is proved never to crash or hang. The rest of t
 - **That every round of the ice jams can be cleared, dry.** A bot makes five hops a second, and runs for the bank after each pry. Prying only keys, it has to deliver every log. After making every wrong pry that it can, it still has to empty the river in time. It's never dunked.
 - **That the ice jams are fair.** That covers how many logs there are, how they lie and how many are wedged, that the whole jam is in view at 80 by 24, and that no shortcut, such as the longest wedge or the one farthest downstream, finds the key in more than half the jams of rivers 1 to 100.
 - **That the screen is true.** Each cell in view is compared with the river and its logs, at six sizes from 24 by 12 to 160 by 50, as a key log is tested, loosens and runs, and in the piles that runs leave behind. That includes ground that's under a log, and each tested log's number, arrows and light. At those sizes and times, hops at the wood that's shown are tried up to half a second late.
+- **That every mark shows.** With 16 colors and with 256, a terminal emulator has to show all the marks that it does with none, each in another color than its background. That's tried from the dam to the mill, and as a flooding jam is tested, loosens and runs.
 - The river's shape, how the current steers, how fast the water rises, the keys, the gauges, the panels and the tally.
 
 ## The source
@@ -86,4 +87,4 @@ Finding the piles and their keys is proved never to crash or hang. The rest of t
 | current, flood, drive | How logs move, how the water rises, and the whole drive |
 | mode, jam | The two ways to play, and the jam that opens a round |
 | driver, game, score, app | The player, one drive or round, what it comes to, and a sitting |
-| scene, gauges, wording, view, main | The screen and the keys |
+| paint, scene, gauges, wording, view, main | The screen and the keys |

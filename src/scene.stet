@@ -1,60 +1,48 @@
 // Draws the river from above. Everything has a shape as well as a color, so that the game can be
 // played without color.
-import extra/tui { Color, Frame, Style }
+import colors { ColorSupport }
+import extra/tui { Frame }
 import ./driver { Spot }
 import ./flood { Level, crest }
 import ./grid { Cell }
+import ./paint { Look, Paint }
 import ./pile
 import ./river { River, map_width }
 import ./timber { Timber }
 
-const water_blue = Color.numbered(24)
-const ripple_blue = Color.numbered(74)
-const deep_blue = Color.numbered(25)
-const flooded_green = Color.numbered(30)
-const foam_white = Color.numbered(195)
-const forest_green = Color.numbered(22)
+const rock_look = Look { color: :rock, background: :water }
+const sand_look = Look { color: :sand_grain, background: :sand }
+const snow_look = Look { color: :snow, background: :shore }
 
-const rock_style = Style { color: :numbered(250), background: water_blue }
-const sand_style = Style { color: :numbered(180), background: :numbered(186) }
-const shore_style = Style { color: :numbered(255), background: :numbered(65) }
-
-// Which part of the map a frame shows. `left` and `top` are the cell in its first corner.
-pub data Camera { left: Int, top: Int, cell_width: Int }
+// Which part of the map a frame shows, and in what colors. `left` and `top` are the cell in its
+// first corner.
+pub data Camera { left: Int, top: Int, cell_width: Int, palette: ColorSupport }
 
 // The rows of scenery that can be seen past the boom.
 const mill_rows = 5
 
 // Keeps `focus` a little above the middle, since the trouble is usually downstream.
-pub fn Camera.new(frame: Frame, river: River, focus: Cell) -> Camera {
+pub fn Camera.new(frame: Frame, river: River, focus: Cell, palette: ColorSupport) -> Camera {
   cell_width = if frame.columns >= 3 * map_width { 3 } else { 2 }
   cells = frame.columns / cell_width
   spare = cells - map_width
   left = if spare >= 0 { -spare / 2 } else { (focus.x - cells / 2).clamp(0, -spare) }
   lowest_top = max(river.rows.size + mill_rows - frame.rows, 0)
-  Camera { left, top: (focus.y - frame.rows * 9 / 20).clamp(0, lowest_top), cell_width }
+  Camera { left, top: (focus.y - frame.rows * 9 / 20).clamp(0, lowest_top), cell_width, palette }
 }
 
 // A glyph has three characters, and a cell that's two columns wide leaves out the middle one.
-fn Camera.put(self, edit frame: Frame, x: Int, y: Int, glyph: Str, style: Style) {
+fn Camera.put(self, edit frame: Frame, x: Int, y: Int, glyph: Str, look: Look) {
   var text = ""
   for at, char in glyph.char_list() {
     if at != 1 or @cell_width == 3 { text.push_char(char) }
   }
 
-  @put_text(edit frame, x, y, text, style)
+  @put_text(edit frame, x, y, text, look)
 }
 
-fn Camera.put_text(
-  self,
-  edit frame: Frame,
-  x: Int,
-  y: Int,
-  text: Str,
-  style: Style,
-  inset: Int = 0,
-) {
-  frame.put((x - @left) * @cell_width + inset, y - @top, text, style)
+fn Camera.put_text(self, edit frame: Frame, x: Int, y: Int, text: Str, look: Look, inset: Int = 0) {
+  frame.put((x - @left) * @cell_width + inset, y - @top, text, look.style(@palette))
 }
 
 // A fixed scatter from 0 to 99, for placing trees and ripples.
@@ -92,37 +80,37 @@ pub fn draw_river(
 ) {
   for y in camera.top..camera.top + frame.rows {
     for x in camera.left..=camera.left + frame.columns / camera.cell_width {
-      (glyph, style) = terrain_look(river, x, y, ticks)
-      background = if not backwater.covers(river, x, y) {
-        style.background
+      (glyph, look) = terrain_look(river, x, y, ticks)
+      background: Paint = if not backwater.covers(river, x, y) {
+        look.background
       } else {
         match river.terrain(x, y) {
-          :bank => flooded_green
-          :water | :stone | :rock => deep_blue
-          :sand | :planks => style.background
+          :bank => :flooded_bank
+          :water | :stone | :rock => :deep_water
+          :sand | :planks => look.background
         }
       }
 
-      camera.put(edit frame, x, y, glyph, Style { ..style, background })
+      camera.put(edit frame, x, y, glyph, Look { ..look, background })
     }
   }
 
   x = river.rows[river.boom_row()].middle() - 12 / camera.cell_width
   for offset, line in mill {
-    style = Style { color: :numbered(180), background: forest_green }
-    camera.put_text(edit frame, x, river.boom_row() + 1 + offset, line, style)
+    look = Look { color: :timberwork, background: :woods }
+    camera.put_text(edit frame, x, river.boom_row() + 1 + offset, line, look)
   }
 }
 
-fn terrain_look(river: River, x: Int, y: Int, ticks: Int) -> (Str, Style) {
+fn terrain_look(river: River, x: Int, y: Int, ticks: Int) -> (Str, Look) {
   if y > river.boom_row() { return woods_look(x, y) }
   match river.terrain(x, y) {
     :water => water_look(river, x, y, ticks)
-    :stone => ("▗▄▖", Style { color: :numbered(109), background: water_blue })
-    :planks => ("╪╪╪", Style { color: :numbered(180), background: :numbered(58) })
+    :stone => ("▗▄▖", Look { color: :stone, background: :water })
+    :planks => ("╪╪╪", Look { color: :timberwork, background: :planks })
     :rock =>
-      (rock_glyph(river.terrain(x - 1, y) is :rock, river.terrain(x + 1, y) is :rock), rock_style)
-    :sand => ("░░░", sand_style)
+      (rock_glyph(river.terrain(x - 1, y) is :rock, river.terrain(x + 1, y) is :rock), rock_look)
+    :sand => ("░░░", sand_look)
     :bank => {
       row = river.rows[y]
       is_shore = x == row.shore(:left) or x == row.shore(:right)
@@ -138,10 +126,10 @@ table rock_glyph(has_rock_on_left: Bool, has_rock_on_right: Bool) -> Str {
   true  | true  => "███"
 }
 
-fn water_look(river: River, x: Int, y: Int, ticks: Int) -> (Str, Style) {
+fn water_look(river: River, x: Int, y: Int, ticks: Int) -> (Str, Look) {
   if river.terrain(x, y - 1) is :rock {
     glyph = if (ticks / 3 + x) % 2 == 0 { "≈≈~" } else { "~≈≈" }
-    return (glyph, Style { color: foam_white, background: water_blue })
+    return (glyph, Look { color: :foam, background: :water })
   }
 
   glyph = match scatter(x, y - ticks / 4) {
@@ -150,46 +138,44 @@ fn water_look(river: River, x: Int, y: Int, ticks: Int) -> (Str, Style) {
     else => "   "
   }
 
-  (glyph, Style { color: ripple_blue, background: water_blue })
+  (glyph, Look { color: :ripple, background: :water })
 }
 
 // The last of the snow lies along the water's edge.
-fn shore_look(x: Int, y: Int) -> (Str, Style) {
+fn shore_look(x: Int, y: Int) -> (Str, Look) {
   glyph = if scatter(x, y) < 50 { ":.." } else { "..:" }
-  (glyph, shore_style)
+  (glyph, snow_look)
 }
 
-fn woods_look(x: Int, y: Int) -> (Str, Style) {
+fn woods_look(x: Int, y: Int) -> (Str, Look) {
   (glyph, color) = match scatter(x, y) {
-    0..=17 => ("▲  ", Color.numbered(28))
-    18..=35 => ("  ▲", Color.numbered(71))
-    36..=39 => (".  ", Color.numbered(255))
-    else => ("   ", forest_green)
+    0..=17 => ("▲  ", Paint.dark_tree)
+    18..=35 => ("  ▲", Paint.light_tree)
+    36..=39 => (".  ", Paint.snow)
+    else => ("   ", Paint.woods)
   }
 
-  (glyph, Style { color, background: forest_green })
+  (glyph, Look { color, background: :woods })
 }
 
 pub fn draw_logs(edit frame: Frame, camera: Camera, river: River, logs: [Timber], ticks: Int) {
   for log in logs {
-    var style = bark(log)
-    if log.motion is :loosening(_, _) { style.reverse = ticks / 2 % 2 == 0 }
-    if log.is_running() { style = Style { ..style, color: :numbered(231), bold: true } }
+    var look = bark(log)
+    if log.motion is :loosening(_, _) { look.reverse = ticks / 2 % 2 == 0 }
+    if log.is_running() { look = Look { ..look, color: :white, bold: true } }
     is_rolling = log.is_running() and (ticks / 2 + log.id) % 2 == 0
-    draw_log(edit frame, camera, river, log, style, is_rolling)
+    draw_log(edit frame, camera, river, log, look, is_rolling)
   }
 }
 
 // Neighbors mostly differ in shade, which helps to tell them apart in a pile.
-fn bark(log: Timber) -> Style {
-  if log.is_big_pine() {
-    return Style { color: :numbered(216), background: :numbered(88) }
-  }
+fn bark(log: Timber) -> Look {
+  if log.is_big_pine() { return Look { color: :pine_grain, background: :pine } }
 
   match log.id % 3 {
-    0 => Style { color: :numbered(179), background: :numbered(94) }
-    1 => Style { color: :numbered(223), background: :numbered(130) }
-    else => Style { color: :numbered(52), background: :numbered(137) }
+    0 => Look { color: :dark_grain, background: :dark_bark }
+    1 => Look { color: :warm_grain, background: :warm_bark }
+    else => Look { color: :pale_grain, background: :pale_bark }
   }
 }
 
@@ -199,7 +185,7 @@ fn draw_log(
   camera: Camera,
   river: River,
   log: Timber,
-  style: Style,
+  look: Look,
   is_rolling: Bool,
 ) {
   (first, middle, last) = match log.lie {
@@ -212,43 +198,36 @@ fn draw_log(
   for offset in 0..log.length {
     cell = log.cell(offset)
     glyph = if offset == 0 { first } else if offset == log.length - 1 { last } else { middle }
-    draw_wood(edit frame, camera, river, cell, glyph, style)
+    draw_wood(edit frame, camera, river, cell, glyph, look)
   }
 }
 
 // A run can leave a log on top of ground that then holds the next one. So that ground shows through
 // in one column of the cell, where it won't cover the log's end.
-fn draw_wood(
-  edit frame: Frame,
-  camera: Camera,
-  river: River,
-  cell: Cell,
-  glyph: Str,
-  style: Style,
-) {
-  camera.put(edit frame, cell.x, cell.y, glyph, style)
-  (ground, ground_style) = match river.terrain(cell.x, cell.y) {
-    :rock => ("█", rock_style)
-    :sand => ("░", sand_style)
-    :bank => (":", shore_style)
+fn draw_wood(edit frame: Frame, camera: Camera, river: River, cell: Cell, glyph: Str, look: Look) {
+  camera.put(edit frame, cell.x, cell.y, glyph, look)
+  (ground, ground_look) = match river.terrain(cell.x, cell.y) {
+    :rock => ("█", rock_look)
+    :sand => ("░", sand_look)
+    :bank => (":", snow_look)
     :water | :stone | :planks => return
   }
 
   inset = if glyph.ends_with(")") { 0 } else { camera.cell_width - 1 }
-  camera.put_text(edit frame, cell.x, cell.y, ground, ground_style, inset)
+  camera.put_text(edit frame, cell.x, cell.y, ground, ground_look, inset)
 }
 
 // Lights up a log that presses on the one that was just tested.
 pub fn draw_lit(edit frame: Frame, camera: Camera, river: River, log: Timber) {
-  lit = Style { color: :numbered(94), background: :numbered(222), underline: true }
+  lit = Look { color: :lit_grain, background: :lit_bark, underline: true }
   draw_log(edit frame, camera, river, log, lit, is_rolling: false)
 }
 
-table heat(strain: Int) -> Color {
-  0      => :numbered(151)
-  1..=4  => :numbered(226)
-  5..=14 => :numbered(214)
-  else   => :numbered(203)
+table heat(strain: Int) -> Paint {
+  0      => :no_strain
+  1..=4  => :light_strain
+  5..=14 => :heavy_strain
+  else   => :great_strain
 }
 
 // Shows a tested log's strain as a number, with an arrow wherever it bears on ground or held wood.
@@ -264,8 +243,8 @@ pub fn draw_strain(
   log = logs[at]
   if log.motion is not :floating { return }
   strain = pile.strain(logs, at)
-  style = Style { color: :numbered(16), background: heat(strain), bold: true, underline: is_lit }
-  draw_log(edit frame, camera, river, log, style, is_rolling: false)
+  look = Look { color: :black, background: heat(strain), bold: true, underline: is_lit }
+  draw_log(edit frame, camera, river, log, look, is_rolling: false)
 
   is_held = pile.held(river, logs)
   cells = List.filled_by(log.length, offset => log.cell(offset))
@@ -275,7 +254,7 @@ pub fn draw_strain(
     cell.y == log.bottom() and (is_on_wood or river.terrain(below.x, below.y).stops_logs)
   })
 
-  for cell in bearings { draw_wood(edit frame, camera, river, cell, "▼▼▼", style) }
+  for cell in bearings { draw_wood(edit frame, camera, river, cell, "▼▼▼", look) }
 
   // The number keeps out from under the driver's feet, and off the ground and arrows if it can.
   cell = cells.min_by(cell => {
@@ -283,18 +262,18 @@ pub fn draw_strain(
   }) else panic("a log has cells")
 
   digits = if strain < 100 { "{strain}" } else { "++" }
-  camera.put_text(edit frame, cell.x, cell.y, digits.pad_start(camera.cell_width), style)
+  camera.put_text(edit frame, cell.x, cell.y, digits.pad_start(camera.cell_width), look)
 }
 
 pub fn draw_driver(edit frame: Frame, camera: Camera, spot: Spot, ticks: Int) {
   is_beat = ticks / 2 % 2 == 0
-  dry = Style { color: :numbered(16), background: :numbered(231), bold: true }
-  wet = Style { color: :numbered(16), background: :numbered(123), bold: true }
-  (glyph, style) = match spot.footing {
+  dry = Look { color: :black, background: :white, bold: true }
+  wet = Look { color: :black, background: :wet, bold: true }
+  (glyph, look) = match spot.footing {
     :ground | :log(_, _) => ("@_/", dry)
     :swimming(_) => (if is_beat { "@~~" } else { "~~@" }, wet)
     :shivering(_) => (if is_beat { "@ ;" } else { "; @" }, wet)
   }
 
-  camera.put(edit frame, spot.cell.x, spot.cell.y, glyph, style)
+  camera.put(edit frame, spot.cell.x, spot.cell.y, glyph, look)
 }

@@ -90,10 +90,15 @@ table hue(color: Color) -> Color {
 
 // The frame's text, with a space for each character that's drawn in its background's color.
 pub fn visible_text(frame: Frame) -> Text {
-  lines = frame.runs().map(runs => runs.map(run => {
-    is_hidden = hue(run.style.color) == hue(run.style.background) and run.style.color is not :usual
-    if is_hidden { " ".repeat(run.text.char_count()) } else { run.text }
-  }).join(""))
+  lines = frame.runs().map(
+    runs => runs
+      .map(run => {
+        is_hidden =
+          hue(run.style.color) == hue(run.style.background) and run.style.color is not :usual
+        if is_hidden { " ".repeat(run.text.char_count()) } else { run.text }
+      })
+      .join("")
+  )
 
   lines.join("\n")
 }

@@ -1,4 +1,5 @@
 // What the screen shows, and what each key does.
+import colors { ColorSupport }
 import extra/term_ui as ui
 import extra/tui { Frame, Key, Style }
 import ./app { App }
@@ -19,14 +20,14 @@ table hop_keys(direction: Direction) -> [Key; 2] {
 const key_line = " Arrows hop   z x shove   t test strain   Space pry   p pause, help   q quit"
 
 // This runs again after every key or timer, so it changes the state only inside a handler.
-pub fn show(edit app: App) {
+pub fn show(edit app: App, palette: ColorSupport) {
   if not app.is_paused and not app.game.is_over() {
     play(edit app.game)
     if is_pause_pressed() { app.is_paused = true }
     if ui.is_pressed(:char('q')) { ui.quit() }
   }
 
-  draw(app)
+  draw(app, palette)
   if app.game.is_over() {
     if app.to_come.is_empty() { tally(edit app) } else { round_panel(edit app) }
   } else if app.is_paused {
@@ -82,7 +83,7 @@ fn play(edit game: Game) {
   if ui.is_pressed(:char('f')) { game.skip_ahead() }
 }
 
-fn draw(app: App) {
+fn draw(app: App, palette: ColorSupport) {
   game = app.game
   piles = pile.piles(game.drive.river, game.drive.afloat)
   ui.canvas(height: :fixed(1), (edit frame) => frame.put_row(0, 0, gauges.status(game)))
@@ -91,7 +92,7 @@ fn draw(app: App) {
   }
 
   ui.row(height: :fill, () => {
-    ui.canvas((edit frame) => draw_scene(edit frame, game, piles))
+    ui.canvas((edit frame) => draw_scene(edit frame, game, piles, palette))
     ui.canvas(
       width: :fixed(gauges.map_columns),
       (edit frame) => gauges.draw_map(edit frame, game, piles),
@@ -102,10 +103,10 @@ fn draw(app: App) {
   ui.label(key_line, style: Style { dim: true })
 }
 
-fn draw_scene(edit frame: Frame, game: Game, piles: [Pile]) {
+fn draw_scene(edit frame: Frame, game: Game, piles: [Pile], palette: ColorSupport) {
   river = game.drive.river
   logs = game.drive.afloat
-  camera = Camera.new(frame, river, game.driver.spot.cell)
+  camera = Camera.new(frame, river, game.driver.spot.cell, palette)
   fronts = piles.filter(found => found.is_jam()).map(jam => gauges.front(game, jam))
   scene.draw_river(
     edit frame,

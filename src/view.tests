@@ -1,5 +1,4 @@
 // A Session runs the view with no terminal.
-import colors
 import random
 import ./bot
 import ./drive { Drive }
@@ -11,13 +10,13 @@ import ./pictures { drive_in, letters, two_rocks, with_run_out }
 import ./tiles { Tile, tiles_on, visible_text }
 import ./timber { Timber }
 
-fn render_app(edit session: ui.Session, edit app: App) -> Frame {
-  session.render((edit provider) => with ui.View = edit provider { show(edit app) })
+fn render_app(edit session: ui.Session, edit app: App, palette: ColorSupport = :ansi256) -> Frame {
+  session.render((edit provider) => with ui.View = edit provider { show(edit app, palette) })
 }
 
-fn render(edit session: ui.Session, edit game: Game) -> Frame {
+fn render(edit session: ui.Session, edit game: Game, palette: ColorSupport = :ansi256) -> Frame {
   var app = App { river_number: 1, game, is_paused: false }
-  frame = render_app(edit session, edit app)
+  frame = render_app(edit session, edit app, palette)
   game = app.game
   frame
 }
@@ -798,17 +797,17 @@ test "the offer to skip waits for other news, but f doesn't" {
 }
 
 // What a terminal with this palette makes of the game's screen.
-fn on_terminal(take game: Game, size: (Int, Int), palette: colors.ColorSupport) -> Frame {
+fn on_terminal(take game: Game, size: (Int, Int), palette: ColorSupport) -> Frame {
   var session = ui.Session.new(size), display = tui.Display.new(tui.Modes { palette })
   var pane = tui.Pane.new(size.0, size.1, 0)
-  _ = pane.push(display.draw(render(edit session, edit game)))
+  _ = pane.push(display.draw(render(edit session, edit game, palette)))
   pane.frame(0)
 }
 
 fn expect_every_mark_shows(game: Game) {
   for size in [(80, 24), (115, 50)] {
     plain = on_terminal(game, size, :no_color).text()
-    for palette in [colors.ColorSupport.ansi16, :ansi256] {
+    for palette in [ColorSupport.ansi16, :ansi256] {
       expect squeezed(visible_text(on_terminal(game, size, palette))) == squeezed(plain)
     }
   }

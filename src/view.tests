@@ -847,3 +847,19 @@ test "every mark shows in any palette, from the dam to the mill" {
     expect_every_mark_shows(Game.new(drive, Cell { x: drive.river.rows[y].shore(:left), y }))
   }
 }
+
+test "FLOOD! shows beside other news, from a wrong pry until the water falls" {
+  var app = in_round(1), session = ui.Session.new(each((60, 20), (80, 24)))
+  expect not ticks_after("jjjjjjjlllk", 300, edit session, edit app).contains("FLOOD!")
+  _ = second_after("", edit session, edit app)
+
+  pried = just_after(" jhhh", edit session, edit app)
+  expect pried.contains("Wrong pry! That isn't the key.") and pried.contains("FLOOD!")
+  hauled = ticks_after("", 15, edit session, edit app)
+  expect hauled.contains("She hauls! 4 logs let go at once.") and hauled.contains("FLOOD!")
+
+  while app.game.drive.water == flood.crest { app.game.tick() }
+  expect not just_after("", edit session, edit app).contains("FLOOD!")
+  while not app.game.is_over() { app.game.tick() }
+  expect shows_timber(just_after("", edit session, edit app), "770", "730", left: "160")
+}

@@ -2,6 +2,7 @@
 import random
 import ./bot
 import ./drive { Drive }
+import ./driver
 import ./flood
 import ./grid { Cell, Side }
 import ./jam
@@ -862,4 +863,33 @@ test "FLOOD! shows beside other news, from a wrong pry until the water falls" {
   expect not just_after("", edit session, edit app).contains("FLOOD!")
   while not app.game.is_over() { app.game.tick() }
   expect shows_timber(just_after("", edit session, edit app), "770", "730", left: "160")
+}
+
+// The player presses keys at random, on a jam that's about to flood.
+test "the screen says FLOOD! just while there is one, and hides no news for it" (seed: u16) {
+  set_time_limit(120s)
+  var rng = random.new(seed)
+  var drive = if seed % 2 == 0 { on_a_key_log(seed).drive } else { jam.generate(seed, seed % 5) }
+  while drive.water < flood.crest - 10 { _ = drive.tick() }
+  logs = copy drive.afloat
+  held = pile.piles(drive.river, logs).flat_map(found => found.members)
+  game = Game.new(drive, logs[held[rng.below(held.size)]].cell(1))
+  var app = App { river_number: 1, game, is_paused: false }
+
+  (columns, rows) = [(60, 20), (80, 24), (160, 50)][rng.below(3)]
+  var session = ui.Session.new((columns, rows))
+  for _ in 0..150 {
+    lost = app.game.drive.lost
+    key = ["", "", "", "", "h", "j", "k", "l", "z", "x", "t", "f", " "][rng.below(13)]
+    text = ticks_after(key, 1, edit session, edit app)
+    expect text.contains("FLOOD!") == (app.game.drive.water == flood.crest)
+    if app.game.drive.lost > lost { expect text.contains("FLOOD!") }
+
+    news = text.lines()[rows - 2]
+    if app.game.driver.can_act() and app.game.driver.balance < driver.full_balance {
+      expect news.starts_with(" It's rolling! Hop!")
+    } else if app.game.notice() is some(notice) and not app.game.is_over() {
+      expect news.starts_with(" {wording.notice(notice)}".first_bytes(columns).trim_end())
+    }
+  }
 }

@@ -19,6 +19,7 @@ The first six, and those from 10 on, hold in both the drive and the ice jams.
 11. **While a log is held or timber is still stacked, `f` changes nothing but the news line.** Even the logs that a test has lit up stay lit.
 12. **A clear river is never skipped unless I press `f`.**
 13. **I can read the pile and see the stones with 16 colors, 256 or none.** No mark is drawn in its background's color.
+14. **No flood takes my timber without the screen saying so,** at 60 by 20 and larger.
 
 ## Other rules
 - A jam is two or more held logs that rest on one another. A single stranded log doesn't raise the water.
@@ -35,6 +36,7 @@ The first six, and those from 10 on, hold in both the drive and the ice jams.
 - A pole can't move a held log that others rest on. Shoving a pried log cancels the pry.
 - The water shows over the banks, ankle deep, well before it's at its height. That does no harm.
 - Water at its height carries off timber, and never ends the game. A flood takes one log at a time from the upstream end of a jam, and never the one that the driver is on.
+- While other news or a warning has the news line, "FLOOD!" shows just below it, ahead of the list of keys. It goes as soon as the water falls.
 - With 16 colors, ordinary logs are black with light marks, and only the big pines are red.
 - The drive ends when no timber is left on the way, or when the time is up. Quitting prints the score.
 - While the river is clear, the news line offers `f`, after any warning or other news. It stops offering once the round or the drive is over.

@@ -77,6 +77,7 @@ Finding the piles and their keys is proved never to crash or hang. The rest of t
 - **That the ice jams are fair.** That covers how many logs there are, how they lie and how many are wedged, that the whole jam is in view at 80 by 24, and that no shortcut, such as the longest wedge or the one farthest downstream, finds the key in more than half the jams of rivers 1 to 100.
 - **That the screen is true.** Each cell in view is compared with the river and its logs, at six sizes from 24 by 12 to 160 by 50, as a key log is tested, loosens and runs, and in the piles that runs leave behind. That includes ground that's under a log, and each tested log's number, arrows and light. At those sizes and times, hops at the wood that's shown are tried up to half a second late.
 - **That every mark shows.** With 16 colors and with 256, a terminal emulator has to show all the marks that it does with none, each in another color than its background. That's tried from the dam to the mill, and as a flooding jam is tested, loosens and runs.
+- **That a flood is announced.** With keys pressed at random, "FLOOD!" has to show just while the water is at its height, without hiding other news or a warning.
 - The river's shape, how the current steers, how fast the water rises, the keys, the gauges, the panels and the tally.
 
 ## The source

@@ -116,6 +116,8 @@ pub fn Drive.generate(seed: Int) -> Drive {
 
 pub fn Drive.is_finished(self) -> Bool { @afloat.is_empty() and @stacked.is_empty() }
 
+pub fn Drive.is_flooding(self) -> Bool { @water == flood.crest }
+
 // A pried log is still aground, so it's held until it lets go.
 pub fn Drive.is_clear(self) -> Bool {
   claim result
@@ -326,7 +328,7 @@ fn Drive.rise(edit self) -> Bool {
   }
 
   @ticks_in_jam = if stacked > 0 { @ticks_in_jam + 1 } else { 0 }
-  @ticks_in_flood = if @water == flood.crest { @ticks_in_flood + 1 } else { 0 }
+  @ticks_in_flood = if @is_flooding() { @ticks_in_flood + 1 } else { 0 }
   @ticks_in_flood % washout_ticks == 1
 }
 

@@ -11,7 +11,7 @@ import ./wording
 pub const map_columns = 7
 
 const dim = Style { dim: true }
-const alarm = Style { color: :numbered(231), background: :numbered(160), bold: true }
+pub const alarm = Style { color: :numbered(231), background: :numbered(160), bold: true }
 
 table arrow(direction: Direction) -> Str {
   :left  => "←"
@@ -89,7 +89,7 @@ pub fn news(game: Game, piles: [Pile]) -> Run {
     else return Run { text: " {wording.all_clear(game)}" }
 
   var text = " {wording.trouble(nearest.members.size, front(game, nearest) - y)} "
-  if game.drive.water == crest { text.add("  {wording.flooding} ") }
+  if game.drive.is_flooding() { text.add("  {wording.flooding} ") }
   Run { text, style: if nearest.is_jam() { alarm } else { Style { color: :yellow } } }
 }
 

@@ -99,8 +99,16 @@ fn draw(app: App, palette: ColorSupport) {
     )
   })
 
-  ui.canvas(height: :fixed(1), (edit frame) => frame.put_row(0, 0, [gauges.news(game, piles)]))
-  ui.label(key_line, style: Style { dim: true })
+  news = gauges.news(game, piles)
+  ui.canvas(height: :fixed(1), (edit frame) => frame.put_row(0, 0, [news]))
+  ui.row(() => {
+    // Other news can fill its whole line, so then a flood is announced below it.
+    if game.drive.is_flooding() and not news.text.contains(wording.flooding) {
+      ui.label(" {wording.flood_alarm} ", style: gauges.alarm)
+    }
+
+    ui.label(key_line, style: Style { dim: true }, width: :fill)
+  })
 }
 
 fn draw_scene(edit frame: Frame, game: Game, piles: [Pile], palette: ColorSupport) {

@@ -162,7 +162,8 @@ fn strain(reading: Reading) -> Text {
   }
 }
 
-pub const flooding = "FLOOD! It's taking your logs."
+pub const flood_alarm = "FLOOD!"
+pub const flooding = "{flood_alarm} It's taking your logs."
 
 pub fn all_clear(game: Game) -> Text {
   count = game.drive.afloat.size + game.drive.stacked.size

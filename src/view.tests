@@ -893,3 +893,13 @@ test "the screen says FLOOD! just while there is one, and hides no news for it" 
     }
   }
 }
+
+test "the news of a stuck peavey goes with the countdown" {
+  var app = in_round(1), session = ui.Session.new((80, 24))
+  _ = ticks_after("jjjjjjjlllk jhhh", 76, edit session, edit app)
+  stuck = ticks_after(" ", 2, edit session, edit app)
+  expect stuck.contains("Peavey stuck 1s") and stuck.contains("Your peavey is stuck.")
+
+  free = ticks_after("", 4, edit session, edit app)
+  expect not free.contains("stuck") and free.contains("JAM of 6 logs here")
+}

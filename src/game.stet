@@ -70,6 +70,8 @@ pub type Game {
   }
   // The peavey is never more than eight seconds from being free.
   claim @stuck_until <= @ticks + 8 * ticks_per_second
+  // It stays stuck for as long as a wrong pry is in the news.
+  claim if @told is some((:wrong_pry, told_at)) { told_at + notice_ticks <= @stuck_until }
   // The drive has none of the ice jams' limits.
   claim if @drive.mode is :drive {
     @tests_left is none and @wrong_pries == 0 and @stuck_until <= @ticks
@@ -226,6 +228,9 @@ fn Game.tell(edit self, notice: Notice) {
 fn Game.is_recent(self, tick: Int) -> Bool { @ticks - tick < notice_ticks }
 
 pub fn Game.notice(self) -> Notice? {
+  // Both of these say that the peavey is stuck, so they show only while its countdown does.
+  claim if result is some(:peavey_stuck | :wrong_pry) { @seconds_stuck() > 0 }
+
   if @refused_at is some(tick) and @is_recent(tick) { return :work_to_do }
   (notice, told_at) = try @told
   if @is_recent(told_at) { notice } else { none }

@@ -70,8 +70,6 @@ pub type Game {
   }
   // The peavey is never more than eight seconds from being free.
   claim @stuck_until <= @ticks + 8 * ticks_per_second
-  // It stays stuck for as long as a wrong pry is in the news.
-  claim if @told is some((:wrong_pry, told_at)) { told_at + notice_ticks <= @stuck_until }
   // The drive has none of the ice jams' limits.
   claim if @drive.mode is :drive {
     @tests_left is none and @wrong_pries == 0 and @stuck_until <= @ticks
@@ -233,6 +231,7 @@ pub fn Game.notice(self) -> Notice? {
 
   if @refused_at is some(tick) and @is_recent(tick) { return :work_to_do }
   (notice, told_at) = try @told
+  if (notice is :peavey_stuck | :wrong_pry) and @seconds_stuck() == 0 { return none }
   if @is_recent(told_at) { notice } else { none }
 }
 

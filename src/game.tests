@@ -330,6 +330,20 @@ test "a round has three tests, and a loose log or one that's been tested is free
   expect game.notice() == :gave
 }
 
+test "a tested log that's shoved off its rock and straight back costs another test" {
+  var game = round_in("#============#\n#..AAA.......#\n#..*.........#", 4, 1)
+  game.test_strain()
+  game.shove(:left)
+  game.shove(:right)
+  expect game.tested == [0]
+
+  game.shove(:right)
+  game.shove(:left)
+  expect game.tested == []
+  game.test_strain()
+  expect game.tests_left == 1
+}
+
 // A is the key. B alone holds G, and both hold D and F.
 const two_wedges = """
   #============#
@@ -373,6 +387,18 @@ test "a wrong pry adds half the gauge, lets none out, and sticks the peavey for 
   expect idle.drive.water < 1000
   idle.tick()
   expect idle.ticks == 300 and idle.drive.water == 1000
+}
+
+test "a tested log that stays held while others are freed is still free to test" {
+  var game = round_in(two_wedges, 8, 3)
+  game.test_strain()
+  game.hop(:left)
+  game.pry()
+  game.hop(:right)
+  game.run(15)
+  expect game.running_letters() == "ACE" and game.tested == [1]
+  game.test_strain()
+  expect game.notice() == :tested(1, :key(3)) and game.tests_left == 2
 }
 
 test "in the drive, a lesser wedge can be pried at no cost" {

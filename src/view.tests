@@ -903,3 +903,21 @@ test "the news of a stuck peavey goes with the countdown" {
   free = ticks_after("", 4, edit session, edit app)
   expect not free.contains("stuck") and free.contains("JAM of 6 logs here")
 }
+
+test "a tested log loses its number when it's freed, even if it's caught a row later" {
+  var app = App.new(129, :ice_jams), session = ui.Session.new((80, 24))
+  app.resume()
+  for _ in 0..3 { app.start_next_round() }
+  _ = ticks_after("jjjjjjlllkl hjhhh", 50, edit session, edit app)
+  expect just_after("lllkklllkkkt", edit session, edit app).contains("Tests left 2")
+  [id] = app.game.tested else panic("one log was tested")
+
+  _ = ticks_after("jjjhjj kkhh", 65, edit session, edit app)
+  shown = tiles_on(render_app(edit session, edit app), app.game.driver.spot.cell)
+  expect not shown.any((_, tile) => tile.has_number())
+
+  caught = app.game.drive.afloat.first_where(log => log.id == id) else panic("it's still afloat")
+  log = copy caught
+  bot.go(edit app.game, cell => log.covers(cell))
+  expect just_after("t", edit session, edit app).contains("Tests left 1")
+}

@@ -344,6 +344,42 @@ test "a tested log that's shoved off its rock and straight back costs another te
   expect game.tests_left == 1
 }
 
+fn held_logs(drive: Drive) -> List<Timber> {
+  pile.piles(drive.river, drive.afloat).flat_map(found => found.members).map(at => drive.afloat[at])
+}
+
+// Every held log is marked before each step, as wedges are pried and logs shoved at random.
+test "a mark stays just while its log is held, and the current hasn't moved it" (seed: u16) {
+  set_time_limit(120s)
+  var rng = random.new(seed)
+  opening = jam.generate(seed, 2 + seed % 3)
+
+  // A log that's about to move when it's freed can be caught again within the tick.
+  logs = opening.afloat.map(log => Timber { ..log, progress: rng.below(100) })
+  var drive = Drive.new(opening.river, logs, [], random.new(seed), :ice_jams)
+  for _ in 0..300 {
+    before = held_logs(drive)
+    log = rng.choice(before) else break
+    var game = Game.new(drive, log.cell(0))
+    game.tested = before.map(each => each.id)
+    if rng.chance(0.3) { game.pry() }
+    is_shove = rng.chance(0.1)
+    if is_shove { game.shove(Side.all[rng.below(2)]) } else { game.tick() }
+
+    after = held_logs(game.drive)
+    for was in before {
+      is_kept = after.any(now => {
+        has_let_go = now.is_running() or (now.x, now.y) != (was.x, was.y)
+        now.id == was.id and (is_shove or not has_let_go)
+      })
+
+      expect game.tested.has(was.id) == is_kept
+    }
+
+    drive = game.drive
+  }
+}
+
 // A is the key. B alone holds G, and both hold D and F.
 const two_wedges = """
   #============#

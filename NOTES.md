@@ -54,7 +54,7 @@ The first six, and those from 10 on, hold in both the drive and the ice jams.
 - A pry is judged when it starts a log loosening. Space on a log that's already loosening is never wrong, even if it's no longer a key.
 - Freed logs can fetch up on what's left of the jam, as in the drive, and that can make another log the key.
 - While the peavey is stuck, Space says so wherever the driver is, and doesn't lengthen the wait. That news goes with the countdown, if it hasn't already.
-- A tested log is free to test again until it's freed, even while it's loosening and its flashing hides the number. If it's caught again, testing it costs another test.
+- A tested log is free to test again until it's freed, even while it's loosening and its flashing hides the number. Its number goes as soon as a pry or a shove frees it. However soon it's caught again, testing it costs another test.
 - The fifth round goes straight to the tally, which has all that its panel would.
 - `i` works only on the opening instructions, which fit at 60 by 20. `n` and `r` stay with the ice jams.
 - Quitting prints what all the rounds so far have delivered, out of all five rounds' timber.

@@ -64,7 +64,7 @@ The proofs are about the game's rules, and count time in ticks. For all of them,
 - **Wrong pries.** A pry is wrong exactly when it starts loosening a log that's in a jam and isn't a key. It then adds half the gauge, up to full. It's only tested that the log lets out no water when it goes, and that just these pries are counted and stick the peavey.
 - **The key is safe to pry.** Prying a jam's key log never counts as wrong, raises the water or sticks the peavey. With a free peavey the key always starts to loosen, whatever tests or wrong pries came before.
 - **A stuck peavey** does nothing but say so. Its countdown starts at eight seconds, and never shows more. The news calls it stuck only while that countdown runs. That it then comes free is only tested.
-- **The cost of a test.** Testing a held log costs one test, unless it's marked as tested already. With none left, that's refused, and the log isn't marked. Other tests are free. It's only tested that a round starts with three, and that a freed log loses its mark. REVIEWS.md has a rare case where it doesn't.
+- **The cost of a test.** Testing a held log costs one test, unless it's marked as tested already. With none left, that's refused, and the log isn't marked. Other tests are free. It's only tested that a round starts with three, and that a freed log loses its mark, however soon it's caught again.
 - **The rounds.** Going on to the next round changes no round, and drops or repeats none.
 - **The drive has none of this.** There, tests aren't counted, no pry is wrong and the peavey never sticks.
 

@@ -157,6 +157,8 @@ fn Game.advance(edit self) {
     @tell(if released > 1 { :hauled(released) } else { :freed_one })
   }
 
+  // A log can let go and be caught within one tick, but it doesn't stop running until the next.
+  @tested.retain(id => not @drive.afloat.any(log => log.id == id and log.is_running()))
   @forget_freed_logs()
   was_dry = @driver.can_act()
   @driver.tick(@drive.river, @drive.afloat)
@@ -328,7 +330,10 @@ pub fn Game.shove(edit self, side: Side) {
   at = @driver.at_pole(@drive.afloat, side) else return @tell(:no_log_at_pole)
   @driver.glimpse(@drive.afloat, @ticks_shown)
   match @drive.shove(at, side) {
-    :moved => @driver.ride(@drive.river, @drive.afloat)
+    :moved => {
+      @driver.ride(@drive.river, @drive.afloat)
+      @forget_freed_logs()
+    }
     :blocked => @tell(:no_room)
     :under_strain => @tell(:too_heavy)
   }

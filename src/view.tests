@@ -916,8 +916,9 @@ test "a tested log loses its number when it's freed, even if it's caught a row l
   shown = tiles_on(render_app(edit session, edit app), app.game.driver.spot.cell)
   expect not shown.any((_, tile) => tile.has_number())
 
-  caught = app.game.drive.afloat.first_where(log => log.id == id) else panic("it's still afloat")
-  log = copy caught
-  bot.go(edit app.game, cell => log.covers(cell))
+  drive = copy app.game.drive
+  caught = drive.afloat.first_where(log => log.id == id) else panic("it's still afloat")
+  hops = bot.route(drive.river, drive.afloat, app.game.driver, cell => caught.covers(cell))
+  for hop in (hops else panic("it's within reach")) { app.game.hop(hop) }
   expect just_after("t", edit session, edit app).contains("Tests left 1")
 }

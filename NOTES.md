@@ -24,7 +24,7 @@ The first six, and those from 10 on, hold in both the drive and the ice jams.
 ## Other rules
 - A jam is two or more held logs that rest on one another. A single stranded log doesn't raise the water.
 - If logs tie for the most strain, each is a key log. A log is the key even if another wedge holds all the same logs, so that prying it frees nothing else.
-- Any wedged log can be pried, key or not. It lets go a second and a half later, and what it releases is worked out then.
+- Any wedged log can be pried, key or not. It lets go a second and a half later, and what it releases is worked out then. It doesn't go if it has come to rest on another held log by that time.
 - Released logs run over rocks and sand, and over the bank if they're hemmed in. They settle once they're well past, or when they meet another pile. That can be right beside where they were, and then it's that pile's key that frees them. A run never carries off a pile that it meets.
 - A running log throws a driver who has stood still on it for a second and a half, with a warning, even if it's still waiting to move. Every hop that lands starts that time again.
 - A run sweeps a driver off a rock, a bar or a stepping stone and onto the timber. The bank, the dam and the boom are safe.
@@ -35,6 +35,7 @@ The first six, and those from 10 on, hold in both the drive and the ice jams.
 - A driver who rides a log to the mill steps onto the boom.
 - A pole can't move a held log that others rest on. Shoving a pried log cancels the pry.
 - The water shows over the banks, ankle deep, well before it's at its height. That does no harm.
+- The gauge rounds up, so it shows its tenth cell before the flood starts.
 - Water at its height carries off timber, and never ends the game. A flood takes one log at a time from the upstream end of a jam, and never the one that the driver is on.
 - While other news or a warning has the news line, "FLOOD!" shows just below it, ahead of the list of keys. It goes as soon as the water falls.
 - With 16 colors, ordinary logs are black with light marks, and only the big pines are red.

@@ -1,7 +1,7 @@
 # Notes
 
 ## Open questions
-None.
+- **Should "FLOOD!" linger after a very short flood?** When a jam has only two logs, the flood takes one at once, which ends the jam, and the water falls a tenth of a second later. "FLOOD!" has to go once the water falls, so it shows for just that long, and is easy to miss.
 
 ## Rules that must always hold
 The first six, and those from 10 on, hold in both the drive and the ice jams.

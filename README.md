@@ -56,7 +56,7 @@ The proofs are about the game's rules, and count time in ticks. For all of them,
 - **Riding.** When you're on a log, you're where its wood is. Unless you hop or are thrown, it carries you until it reaches the mill, so a flood never takes it from under you.
 - **The score.** The timber that's delivered, lost, afloat and still stacked always adds up to the winter's cut. What's delivered is just the logs that reached the mill's boom, and a log that drifts there is counted at once. Timber is lost only while the water is at its height. How a log gets to the boom is only tested.
 - **Logs are solid.** No two ever overlap.
-- **Skipping ahead.** The river is clear exactly when no timber is stacked and no log is held. `f` then moves the clock on, never past the time limit, and stops only with a log held or play over. No timber is lost meanwhile. That it stops at the first such moment, with the timber, the water and the clock just as waiting leaves them, is only tested.
+- **Skipping ahead.** The river is clear exactly when no timber is stacked and no log is held. `f` then moves the clock on, never past the time limit, and stops only with a log held or play over. No timber is lost meanwhile. That it stops at the first such moment, with the timber, the water and the clock just as waiting leaves them, is only tested. So is that your log carries you through the time that's skipped.
 - **Skipping is safe.** It never dunks you, ends with your balance full, and leaves your tests and wrong pries as they were. If the river isn't clear it changes only the news, and once play is over it changes nothing.
 
 ### In the ice jams

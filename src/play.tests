@@ -346,6 +346,10 @@ fn expect_f_is_like_waiting(game: Game) {
     expect skipped.driver.can_act() and skipped.driver.balance == full_balance
   }
 
+  if game.driver.spot.footing is :log(id, _) and skipped.drive.log(id) is not none {
+    expect skipped.driver.spot.footing == game.driver.spot.footing
+  }
+
   // They stay the same, so nothing that's hidden differs either.
   for _ in 0..20 {
     expect timber_and_water(skipped.drive) == timber_and_water(waited.drive)

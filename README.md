@@ -29,7 +29,11 @@ It needs a UTF-8 terminal, with 256 colors, 16 or none, and is best at 80 by 24 
 
 The current runs down the screen, so a log rests on whatever is directly below it. Its strain is the number of logs that press on it, directly or through others. The key log is the one under the most strain, and it's always hard against rock, sand or bank. Testing a log lights up all that press on it, and leaves its strain on show, with a ▼ wherever it bears. The number covers one of those only if it has nowhere else to go. A log that rests on two wedges stays until both are gone. Where a run has left a log on top of rock, sand or bank, that shows through as `█`, `░` or `:`, and it still holds whatever is behind it.
 
-The big red pines start most jams, unless you pole them clear. While there's a jam the water rises, and soon after the gauge looks full it floods, and carries logs away. You have eight minutes. The map on the right shows where the trouble is, and `Safe` shows which hops have somewhere to land.
+The big red pines start most jams, unless you pole them clear. A jam is two or more held logs that rest on one another, and while there's one the water rises. A single stranded log doesn't raise it. Soon after the gauge looks full, the river floods and carries logs away. "FLOOD!" shows only while the water is at its height, which for a jam of two logs can be just a moment.
+
+The map on the right shows where the trouble is, and `Safe` shows which hops have somewhere to land. From firm ground, any other hop is refused. From a log it's a dunking, which only costs you time. A running log throws you in too, after a warning, if you stand still on it for a second and a half.
+
+The drive ends when no timber is left on the way, or after eight minutes. Quitting prints your score.
 
 ## The ice jams
 This second way to play is about reading the pile. There are five rounds of three minutes, each with one standing jam, of 10 logs at first and 26 at last. Several logs are wedged, and just one is the key. When it has gone, each jam that's left has a key of its own.

@@ -2,7 +2,7 @@
 import ./driver { Driver }
 import ./game { Game }
 import ./grid { Cell, Direction }
-import ./pile
+import ./helpers { biggest_piles_key }
 import ./river { River }
 import ./timber { Timber }
 
@@ -68,8 +68,7 @@ pub fn clear_round(edit game: Game) { pry_keys_until(edit game, _ => false) }
 pub fn pry_keys_until(edit game: Game, is_done: fn(Game) -> Bool) {
   while not game.is_over() and not is_done(game) {
     game.tick()
-    logs = game.drive.afloat
-    biggest = pile.piles(game.drive.river, logs).max_by(found => found.members.size) else continue
-    pry_and_run(edit game, logs[biggest.key_logs(logs)[0]])
+    key = biggest_piles_key(game.drive) else continue
+    pry_and_run(edit game, key)
   }
 }

@@ -1,14 +1,11 @@
+import ./helpers { expect_sound, held_logs, running_letters }
 import ./pictures { drive_in, letters, two_rocks, with_run_out }
 
 fn Drive.run(edit self, ticks: Int) {
   for _ in 0..ticks { _ = @tick() }
 }
 
-fn Drive.held_letters(self) -> Text {
-  letters(
-    pile.piles(@river, @afloat).flat_map(found => found.members).sorted().map(at => @afloat[at])
-  )
-}
+fn Drive.held_letters(self) -> Text { letters(held_logs(self).sorted_by(log => log.id)) }
 
 test "a log drifts to the mill, and counts once" {
   var drive = drive_in(with_run_out("#============#\n#...AAAA.....#"))
@@ -64,25 +61,18 @@ test "left alone, a drive jams, with its logs apart and all accounted for" (seed
   var drive = Drive.generate(seed)
   for _ in 0..30 {
     drive.run(30)
-    for at, log in drive.afloat {
-      expect current.is_in_open_water(drive.river, log)
-      expect not drive.afloat[..at].any(other => other.overlaps(log))
-    }
-
-    on_the_way = drive.afloat.map(log => log.length) + drive.stacked
-    expect drive.delivered + drive.lost + on_the_way.sum(length => board_feet(length)) == drive.cut
+    expect_sound(drive)
+    for log in drive.afloat { expect current.is_in_open_water(drive.river, log) }
   }
 
   expect pile.piles(drive.river, drive.afloat).any(found => found.is_jam())
 }
 
-fn Drive.running_letters(self) -> Text { letters(@afloat.filter(log => log.is_running())) }
-
 // Pries a log, and returns how many let go.
 fn Drive.free(edit self, at: Size) -> Int {
   expect @pry(at) == :gave
   @run(loosening_ticks - 1)
-  expect @running_letters() == ""
+  expect running_letters(self) == ""
   @tick()
 }
 
@@ -98,7 +88,7 @@ test "freeing a log releases just the logs that it was holding" {
   // D rests on both A and B, so it stays, with F, until both have gone.
   var drive = drive_in(picture)
   expect drive.free(0) == 3
-  expect drive.running_letters() == "ACE" and drive.held_letters() == "BDF"
+  expect running_letters(drive) == "ACE" and drive.held_letters() == "BDF"
   drive.run(200)
   expect letters(drive.afloat) == "BDF" and drive.delivered == 160 + 90 + 90
 
@@ -117,7 +107,7 @@ test "a pried log stays if another has lodged under it by the time it lets go" {
     """))
   expect drive.pry(0) == :gave and drive.shove(1, :left) == :moved
   drive.run(loosening_ticks - 1)
-  expect drive.tick() == 0 and drive.running_letters() == "" and drive.held_letters() == "ABC"
+  expect drive.tick() == 0 and running_letters(drive) == "" and drive.held_letters() == "ABC"
 }
 
 test "a log that rests on others can't be pried, and a loose one needn't be" {

@@ -1,16 +1,13 @@
 import random
 import ./app { App }
 import ./current
+import ./helpers { held_logs, running_letters, wait }
 import ./pictures { drive_in, letters, two_rocks, with_run_out }
 import ./river { River }
 import ./timber { Timber }
 import ./wording
 
 fn game_in(picture: Str, x: Int, y: Int) -> Game { Game.new(drive_in(picture), Cell { x, y }) }
-
-fn Game.run(edit self, ticks: Int) {
-  for _ in 0..ticks { @tick() }
-}
 
 fn Game.place(self) -> (Int, Int) { (@driver.spot.cell.x, @driver.spot.cell.y) }
 
@@ -36,7 +33,7 @@ test "a hop from a log into open water is a dunking, and the driver swims to the
 
   game.hop(:up)
   expect game.place() == (9, 7)
-  game.run(50)
+  wait(edit game, 50)
   expect game.place() == (11, 7) and game.driver.can_act()
 }
 
@@ -57,9 +54,9 @@ test "on the bank, up and down follow the shore" {
 
 test "a log carries the driver to the mill, where the driver steps onto the boom" {
   var game = game_in(with_run_out("#============#\n#....AAAA....#"), 6, 1)
-  game.run(30)
+  wait(edit game, 30)
   expect game.drive.afloat[0].covers(game.driver.spot.cell) and game.place().1 > 5
-  game.run(200)
+  wait(edit game, 200)
   expect game.place().1 == game.drive.river.boom_row() and game.driver.can_act()
 }
 
@@ -79,7 +76,7 @@ test "two quick hops can go by the same picture, and an old one doesn't count" {
   picture = "#============#\n#....AAAA....#\n#.....*......#\n#............#\n#......BBBB..#"
   var quick = game_in(with_run_out(picture), 7, 1)
   while quick.drive.afloat[1].y == 4 { quick.tick() }
-  quick.run(4)
+  wait(edit quick, 4)
   var slow = copy quick, astray = copy quick
 
   quick.hop(:right)
@@ -111,25 +108,25 @@ test "a driver who pries the key log and runs for the bank stays dry" {
   game.pry()
   expect game.notice() == :gave
   for direction in [Direction.up, :left, :left, :up, :left, :left, :left] {
-    game.run(2)
+    wait(edit game, 2)
     game.hop(direction)
   }
 
-  game.run(2)
+  wait(edit game, 2)
   expect game.notice() == :hauled(3)
-  game.run(200)
+  wait(edit game, 200)
   expect game.driver.dunkings == 0 and game.drive.is_finished() and game.notice() is none
 }
 
 test "a running log throws a driver who stands still, but not one who keeps stepping" {
   var still = game_in(with_run_out(small_jam), 7, 3), nimble = copy still
   still.pry()
-  still.run(35)
+  wait(edit still, 35)
   expect still.driver.dunkings == 1 and still.notice() == :thrown
 
   nimble.pry()
   while not nimble.drive.is_finished() {
-    nimble.run(driver.full_balance)
+    wait(edit nimble, driver.full_balance)
     log = nimble.drive.afloat.first_where(log => log.id == 0) else break
     is_at_start = nimble.driver.spot.cell == log.cell(0)
     if log.lie is :across {
@@ -158,10 +155,10 @@ test "a tested log is marked until it's freed" {
   var game = game_in(with_run_out(small_jam), 6, 3)
   game.test_strain()
   expect game.notice() == :tested(0, :key(2))
-  game.run(100)
+  wait(edit game, 100)
   expect game.tested == [0]
   game.pry()
-  game.run(20)
+  wait(edit game, 20)
   expect game.tested == []
 }
 
@@ -170,7 +167,7 @@ test "poling a big pine aside takes the driver along, and saves a jam" {
   var game = game_in(with_run_out(picture), 6, 1)
   for _ in 0..4 { game.shove(:right) }
   expect game.place() == (9, 1) and game.notice() == :no_room
-  game.run(250)
+  wait(edit game, 250)
   expect game.drive.is_finished()
 }
 
@@ -179,7 +176,7 @@ test "from the bank, a pole pushes off a stranded log that it can reach" {
   game.shove(:left)
   expect game.notice() == :no_log_at_pole
   game.shove(:right)
-  game.run(250)
+  wait(edit game, 250)
   expect game.drive.is_finished() and game.place() == (0, 1)
 }
 
@@ -191,9 +188,9 @@ test "a pole can't move a log that's holding others" {
 
 test "the game ends when the high water does, even with a log still stranded" {
   var game = game_in(with_run_out(small_jam), 0, 0)
-  game.run(season_ticks - 1)
+  wait(edit game, season_ticks - 1)
   expect not game.is_over() and game.seconds_left() == 1
-  game.run(10)
+  wait(edit game, 10)
   expect game.is_over() and game.seconds_left() == 0 and game.drive.delivered == 0
 }
 
@@ -202,7 +199,7 @@ test "a rock is no refuge from a run" {
   game.pry()
   game.hop(:down)
   expect game.driver.spot.footing == :ground
-  game.run(20)
+  wait(edit game, 20)
   expect game.driver.spot.footing is :log(0, _) and game.driver.dunkings == 0
 }
 
@@ -210,7 +207,7 @@ test "a stranded log that's pried and then shoved off just floats away" {
   var game = game_in(with_run_out("#============#\n#AAA.........#\n##...........#"), 2, 1)
   game.pry()
   game.shove(:right)
-  game.run(250)
+  wait(edit game, 250)
   expect game.drive.is_finished() and game.driver.dunkings == 0
 }
 
@@ -218,7 +215,7 @@ test "a flood takes the logs around the driver, but not the one underfoot" {
   picture = "#============#\n#..BBBB.CCC..#\n#.....AAAA...#\n#......*..o..#"
   (x, left) = each((3, "AB"), (6, "AB"), (8, "AC"), (10, "AC"))
   var game = game_in(with_run_out(picture), x, 1)
-  game.run(700)
+  wait(edit game, 700)
   expect letters(game.drive.afloat) == left and game.place() == (x, 1)
   expect game.drive.lost > 0 and game.drive.delivered == 0
 }
@@ -231,7 +228,7 @@ test "a hop at the log that has just swept the driver off a rock isn't a dunking
   while game.driver.spot.footing is :ground { game.tick() }
 
   // The last picture of the driver on the rock is from 1 to 5 ticks old.
-  game.run(each(0..5))
+  wait(edit game, each(0..5))
   game.hop(:up)
   expect game.driver.dunkings == 0 and game.driver.spot.footing is :log(0, _)
 }
@@ -240,7 +237,7 @@ test "a hop at wood isn't a dunking when a shove has just carried the driver pas
   picture = "#============#\n#..BBB.......#\n#...*........#\n#............#\n#....AAAA....#"
   var game = game_in(with_run_out(picture), 5, 4)
   game.shove(:right)
-  game.run(each(0..=5))
+  wait(edit game, each(0..=5))
   game.hop(:up)
   expect game.driver.dunkings == 0 and game.place() == (5, 1)
 }
@@ -269,9 +266,9 @@ test "two quick hops by one picture are dry, even if the first meets a log that 
 test "a hop onto a running log is good for a second and a half" {
   var game = game_in(with_run_out(small_jam), 7, 3)
   game.pry()
-  game.run(15)
+  wait(edit game, 15)
   game.hop(:right)
-  game.run(15)
+  wait(edit game, 15)
   expect game.driver.can_act()
   game.tick()
   expect game.notice() == :thrown
@@ -293,7 +290,7 @@ fn round_in(picture: Str, x: Int, y: Int) -> Game {
 test "a round of the ice jams ends after three minutes" {
   var game = round_in(small_jam, 0, 0)
   expect game.seconds_left() == 180
-  game.run(1799)
+  wait(edit game, 1799)
   expect not game.is_over()
   game.tick()
   expect game.is_over() and game.seconds_left() == 0
@@ -344,10 +341,6 @@ test "a tested log that's shoved off its rock and straight back costs another te
   expect game.tests_left == 1
 }
 
-fn held_logs(drive: Drive) -> List<Timber> {
-  pile.piles(drive.river, drive.afloat).flat_map(found => found.members).map(at => drive.afloat[at])
-}
-
 // Every held log is marked before each step, as wedges are pried and logs shoved at random.
 test "a mark stays just while its log is held, and the current hasn't moved it" (seed: u16) {
   set_time_limit(120s)
@@ -389,29 +382,27 @@ const two_wedges = """
   #..o*....*.o.#
   """
 
-fn Game.running_letters(self) -> Text { letters(@drive.afloat.filter(log => log.is_running())) }
-
 test "a wrong pry adds half the gauge, lets none out, and sticks the peavey for eight seconds" {
   var game = round_in(two_wedges, 8, 3)
-  game.run(120)
+  wait(edit game, 120)
   expect game.drive.water == 200
   game.pry()
   expect game.notice() == :wrong_pry and game.drive.water == 700 and game.seconds_stuck() == 8
 
   game.hop(:left)
-  game.run(14)
-  expect game.running_letters() == ""
+  wait(edit game, 14)
+  expect running_letters(game.drive) == ""
   game.tick()
-  expect game.running_letters() == "BG" and game.drive.water == 725
+  expect running_letters(game.drive) == "BG" and game.drive.water == 725
 
-  game.run(55)
+  wait(edit game, 55)
   game.pry()
   expect game.notice() == :peavey_stuck and game.drive.afloat[0].motion == :floating
   game.test_strain()
   expect game.notice() == :tested(0, :key(4))
   game.shove(:left)
   expect game.notice() == :too_heavy
-  game.run(9)
+  wait(edit game, 9)
   expect game.seconds_stuck() == 1
   game.tick()
 
@@ -419,7 +410,7 @@ test "a wrong pry adds half the gauge, lets none out, and sticks the peavey for 
   game.pry()
   expect game.notice() == :gave and game.wrong_pries == 1
 
-  idle.run(99)
+  wait(edit idle, 99)
   expect idle.drive.water < 1000
   idle.tick()
   expect idle.ticks == 300 and idle.drive.water == 1000
@@ -431,8 +422,8 @@ test "a tested log that stays held while others are freed is still free to test"
   game.hop(:left)
   game.pry()
   game.hop(:right)
-  game.run(15)
-  expect game.running_letters() == "ACE" and game.tested == [1]
+  wait(edit game, 15)
+  expect running_letters(game.drive) == "ACE" and game.tested == [1]
   game.test_strain()
   expect game.notice() == :tested(1, :key(3)) and game.tests_left == 2
 }
@@ -445,7 +436,7 @@ test "in the drive, a lesser wedge can be pried at no cost" {
 
 test "Space that's held down on the key isn't wrong, and the water drops as in the drive" {
   var game = round_in(two_wedges, 4, 3)
-  game.run(196)
+  wait(edit game, 196)
   for _ in 0..15 {
     game.pry()
     game.tick()
@@ -453,7 +444,7 @@ test "Space that's held down on the key isn't wrong, and the water drops as in t
 
   // Three logs of seven let out 150 of 350, and then it rises for a tick.
   game.pry()
-  expect game.running_letters() == "ACE" and game.drive.water == 201 and game.wrong_pries == 0
+  expect running_letters(game.drive) == "ACE" and game.drive.water == 201 and game.wrong_pries == 0
 }
 
 test "Space isn't wrong on a pinned log, a loose one, a stranded one, or either of two that tie" {
@@ -494,7 +485,7 @@ test "when the first key leaves two jams, the smaller one's key isn't wrong" {
   )
   game.pry()
   game.hop(:right)
-  game.run(200)
+  wait(edit game, 200)
   logs = game.drive.afloat
   expect pile.read_strain(game.drive.river, logs, 0) == :key(5)
   game.test_strain()
@@ -535,7 +526,7 @@ test "skipping works with a stuck peavey, costs no test, and leaves a rider on t
   game.pry()
   game.hop(:right)
   game.pry()
-  game.run(15)
+  wait(edit game, 15)
   expect game.seconds_stuck() > 0
 
   game.skip_ahead()
@@ -560,7 +551,7 @@ test "a hop at wood that was on the screen just before f is dry, for half a seco
   expect game.ticks > 5 and game.driver.aim(game.drive.river, game.drive.afloat, :down) is none
 
   (ticks, dunkings) = each((0, 0), (5, 0), (6, 1))
-  game.run(ticks)
+  wait(edit game, ticks)
   game.hop(:down)
   expect game.driver.dunkings == dunkings
 }
@@ -570,7 +561,7 @@ test "a swimmer goes on swimming through the time that's skipped" {
   skipped.hop(:right)
   var waited = copy skipped
   skipped.skip_ahead()
-  waited.run(skipped.ticks)
+  wait(edit waited, skipped.ticks)
   expect skipped.driver.spot == waited.driver.spot and skipped.place() == (13, 1)
   expect skipped.driver.dunkings == 1
 }
@@ -599,7 +590,7 @@ test "f skips ahead with a whole winter's cut crowded below the dam" (seed: u16)
 test "a refusal to skip lasts as long as other news, and gives way to the next" {
   var game = round_in(small_jam, 7, 3)
   game.skip_ahead()
-  game.run(notice_ticks - 1)
+  wait(edit game, notice_ticks - 1)
   expect game.notice() == :work_to_do
   game.tick()
   expect game.notice() is none

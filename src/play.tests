@@ -5,33 +5,17 @@ import ./drive { Drive }
 import ./driver { Driver, full_balance }
 import ./game { Game }
 import ./grid { Cell, Direction, Side }
+import ./helpers { biggest_piles_key, expect_sound, held_logs, wait }
 import ./pictures { drive_in, two_rocks }
 import ./pile
 import ./river { River }
-import ./timber { Timber, board_feet }
-
-fn wait(edit game: Game, ticks: Int) {
-  for _ in 0..ticks { game.tick() }
-}
-
-fn held_logs(game: Game) -> List<Timber> {
-  logs = game.drive.afloat
-  pile.piles(game.drive.river, logs).flat_map(found => found.members).map(at => logs[at])
-}
-
-// The key log of the biggest pile.
-fn next_job(game: Game) -> Timber? {
-  logs = game.drive.afloat
-  piles = pile.piles(game.drive.river, logs)
-  biggest = try piles.max_by(found => found.members.size)
-  logs[biggest.key_logs(logs)[0]]
-}
+import ./timber { Timber }
 
 // Every key log of every pile is reached from either bank, with no help from timber that happens to
 // be drifting by.
 fn expect_keys_within_reach(game: Game) {
   river = game.drive.river
-  logs = held_logs(game)
+  logs = held_logs(game.drive)
   for at in pile.piles(river, logs).flat_map(found => found.key_logs(logs)) {
     key = logs[at]
     for side in Side.all {
@@ -86,25 +70,15 @@ fn expect_it_goes(take drive: Drive, key: Timber) {
   }
 }
 
-fn expect_sound(game: Game) {
-  drive = game.drive
-  for at, log in drive.afloat {
-    expect not drive.afloat[..at].any(other => other.overlaps(log))
-  }
-
-  on_the_way = drive.afloat.map(log => log.length) + drive.stacked
-  expect drive.delivered + drive.lost + on_the_way.sum(length => board_feet(length)) == drive.cut
-}
-
 // The bot takes `delay` ticks to get to each jam. Returns how many key logs it freed.
 fn play(edit game: Game, delay: Int) -> Int {
   var freed = 0
   while not game.is_over() {
     wait(edit game, 5)
-    if next_job(game) is none { continue }
+    if biggest_piles_key(game.drive) is none { continue }
     wait(edit game, delay)
-    expect_sound(game)
-    key = next_job(game) else continue
+    expect_sound(game.drive)
+    key = biggest_piles_key(game.drive) else continue
     expect_keys_within_reach(game)
 
     // It may still be swimming, or out on a log with nothing near.
@@ -223,7 +197,7 @@ fn mash(edit game: Game, seed: Int, presses: Int) {
     }
   }
 
-  expect_sound(game)
+  expect_sound(game.drive)
 }
 
 test "whatever keys are pressed, a dry driver has something to stand on" (seed: u32) {
@@ -290,7 +264,8 @@ test "a driver who pries only keys brings in a whole round, dry" (seed: u32) {
   expect game.driver.dunkings == 0 and game.wrong_pries == 0
 }
 
-fn lesser_wedges(drive: Drive) -> List<Timber> {
+// The logs that a test would say "groan": each is wedged and bears others, but isn't a key.
+fn groaning_logs(drive: Drive) -> List<Timber> {
   var wedges = List<Timber>()
   for at, log in drive.afloat {
     if pile.read_strain(drive.river, drive.afloat, at) is :wedged(strain) and strain > 0 {
@@ -304,10 +279,10 @@ fn lesser_wedges(drive: Drive) -> List<Timber> {
 test "a driver who first makes every wrong pry can still clear the round, dry" (seed: u32) {
   set_time_limit(120s)
   var game = Game.ice_jam(seed, seed % 5), rng = random.new(seed)
-  while not game.is_over() and rng.choice(lesser_wedges(game.drive)) is some(log) {
+  while not game.is_over() and rng.choice(groaning_logs(game.drive)) is some(log) {
     bot.pry_and_run(edit game, log)
     expect_keys_within_reach(game)
-    expect_sound(game)
+    expect_sound(game.drive)
   }
 
   bot.clear_round(edit game)
@@ -327,7 +302,7 @@ test "left alone, a round's jam stands until the flood has taken it apart" {
   expect game.ticks == 1800 and game.drive.delivered == 0 and game.wrong_pries == 0
   expect left.all(log => start.has(log))
   expect not pile.piles(game.drive.river, left).any(found => found.is_jam())
-  expect_sound(game)
+  expect_sound(game.drive)
 }
 
 fn timber_and_water(drive: Drive) -> (List<Timber>, Int, Int, Int) {
@@ -338,7 +313,7 @@ fn timber_and_water(drive: Drive) -> (List<Timber>, Int, Int, Int) {
 fn expect_f_is_like_waiting(game: Game) {
   var skipped = copy game, waited = copy game
   skipped.skip_ahead()
-  while not waited.is_over() and held_logs(waited).is_empty() { waited.tick() }
+  while not waited.is_over() and held_logs(waited.drive).is_empty() { waited.tick() }
 
   expect skipped.ticks == waited.ticks and skipped.seconds_stuck() == waited.seconds_stuck()
   expect skipped.driver.dunkings == game.driver.dunkings
@@ -364,7 +339,7 @@ test "f leaves the timber and the clock as waiting would, whenever the river is 
   var game = if seed % 2 == 0 { Game.generate(seed) } else { Game.ice_jam(seed, seed % 5) }
   var rng = random.new(seed), skips = 0
   while not game.is_over() {
-    if next_job(game) is some(key) {
+    if biggest_piles_key(game.drive) is some(key) {
       game = Game.new(game.drive, key.cell(0))
       game.pry()
     } else if game.drive.stacked.is_empty() {

@@ -5,6 +5,7 @@ import ./drive { Drive }
 import ./driver
 import ./flood
 import ./grid { Cell, Side }
+import ./helpers { biggest_piles_key, held_logs, wait }
 import ./jam
 import ./mode { Mode }
 import ./pictures { drive_in, letters, two_rocks, with_run_out }
@@ -121,7 +122,7 @@ test "every cell shows what's there, as a key log is tested, loosens and runs" {
 
   game.pry()
   for _ in 0..6 {
-    for _ in 0..6 { game.tick() }
+    wait(edit game, 6)
     expect game.drive.afloat.any(log => log.motion is not :floating)
     for size in screen_sizes { expect_true_picture(game, size) }
   }
@@ -131,13 +132,12 @@ test "every cell shows what's there, in the piles that earlier runs have left" (
   set_time_limit(120s)
   var drive = on_a_key_log(seed).drive, rng = random.new(seed)
   for _ in 0..4 {
-    found = pile.piles(drive.river, drive.afloat).max_by(found => found.members.size) else break
-    key = found.key_logs(drive.afloat)[0]
-    var game = Game.new(drive, drive.afloat[key].cell(1))
+    key = biggest_piles_key(drive) else break
+    var game = Game.new(drive, key.cell(1))
     game.test_strain()
     expect_true_picture(game, screen_sizes[rng.below(screen_sizes.size)])
 
-    _ = drive.pry(key)
+    _ = drive.pry(drive.afloat.find(key) else panic("the key is afloat"))
     for _ in 0..rng.between(20, 100) { _ = drive.tick() }
   }
 }
@@ -175,7 +175,7 @@ test "a hop at wood on the screen never dunks, even if the key comes late" (seed
       line.get(x + 2 * direction.dx * distance) is some(char) and "(═╭│╰".char_list().has(char)
     })
 
-    for _ in 0..rng.below(6) { game.tick() }
+    wait(edit game, rng.below(6))
     if sees_wood {
       session.send_event(:key(hop_keys(direction)[rng.below(2)], :plain))
       _ = render(edit session, edit game)
@@ -336,13 +336,13 @@ test "the marks and lights stay true as the driver tests log after log" (seed: u
 
 test "the gauges show the score, the rising water and the way to the jam" {
   var game = Game.new(drive_in(two_rocks), Cell { x: 0, y: 14 }), session = ui.Session.new((80, 24))
-  for _ in 0..150 { game.tick() }
+  wait(edit game, 150)
   text = render(edit session, edit game).text()
   expect text.contains("Delivered 180 ft") and text.contains("Water ███░░░░░░░  Time 7:45")
   expect text.contains("Safe · ↑ ↓ ·")
   expect text.contains("JAM!") and text.contains("JAM of 5 logs 8 rows upstream ↑")
 
-  for _ in 0..350 { game.tick() }
+  wait(edit game, 350)
   expect render(edit session, edit game).text().contains("rows upstream ↑   FLOOD!")
 }
 
@@ -499,10 +499,9 @@ test "quitting partway through a round counts what it has delivered so far" {
   bot.clear_round(edit app.game)
   first = app.game.drive.cut
   app.start_next_round()
-  logs = copy app.game.drive.afloat
-  key = pile.piles(app.game.drive.river, logs)[0].key_logs(logs)[0]
-  bot.pry_and_run(edit app.game, logs[key])
-  for _ in 0..200 { app.game.tick() }
+  key = biggest_piles_key(app.game.drive) else panic("a round opens with a jam")
+  bot.pry_and_run(edit app.game, key)
+  wait(edit app.game, 200)
 
   so_far = app.game.drive.delivered
   expect 0 < so_far < app.game.drive.cut
@@ -612,7 +611,7 @@ test "f finishes a cleared round at once, and holding it down skips no panel" {
 
 test "f delivers what a flood has left, and none of what it took" {
   var app = in_round(1), session = ui.Session.new((80, 24))
-  for _ in 0..750 { app.game.tick() }
+  wait(edit app.game, 750)
   expect app.game.drive.lost == 1140 and app.game.drive.afloat.size == 2
 
   bot.pry_keys_until(edit app.game, is_past_the_rocks)
@@ -623,7 +622,7 @@ test "f delivers what a flood has left, and none of what it took" {
 test "f stops where the timber would have jammed again, and play goes on from there" {
   var app = App.new(2), session = ui.Session.new((80, 24))
   app.resume()
-  for _ in 0..430 { app.game.tick() }
+  wait(edit app.game, 430)
   before = ticks_after("jj ", 20, edit session, edit app)
   expect before.contains("Time 7:15") and before.contains("It's rolling!")
 
@@ -640,7 +639,7 @@ test "f stops where the timber would have jammed again, and play goes on from th
 
 test "f delivers no timber that's too far from the mill for the time that's left" {
   var app = in_round(1), session = ui.Session.new((80, 24))
-  for _ in 0..750 { app.game.tick() }
+  wait(edit app.game, 750)
   [short, pine] = app.game.drive.afloat.sorted_by(log => log.length) else panic("two are stranded")
   bot.pry_and_run(edit app.game, short)
   while not pine.covers(app.game.driver.spot.cell) {
@@ -684,7 +683,7 @@ test "f keeps a driver on a rolling log dry, and works for one who's just been t
   app.game = Game.new(app.game.drive, last.cell(1))
 
   (ticks, warning, dunkings) = each((15, "It's rolling! Hop!", 0), (16, "rolls you under!", 1))
-  for _ in 0..ticks { app.game.tick() }
+  wait(edit app.game, ticks)
   expect just_after("", edit session, edit app).contains(warning)
 
   text = squeezed(second_after("ff", edit session, edit app))
@@ -740,8 +739,7 @@ test "f only says there's work to do, from a round's start until its key has let
   opening = Game.ice_jam(7, 0)
   expect_f_only_says_there_is_work(opening)
 
-  logs = opening.drive.afloat
-  key = logs[pile.piles(opening.drive.river, logs)[0].key_logs(logs)[0]]
+  key = biggest_piles_key(opening.drive) else panic("a round opens with a jam")
   var game = Game.new(opening.drive, key.cell(1))
   game.pry()
   for _ in 0..15 {
@@ -763,7 +761,7 @@ test "f only says there's work to do with one stranded log, and works as soon as
 
 test "f only says there's work to do while timber is stacked" {
   var game = Game.new(Drive.generate(1), Cell { x: 0, y: 0 })
-  for _ in 0..each(0, 50) { game.tick() }
+  wait(edit game, each(0, 50))
   expect news_on(game) == "The drive is running clear, with 90 logs to go."
   expect_f_only_says_there_is_work(game)
 }
@@ -786,14 +784,14 @@ test "the offer to skip waits for other news, but f doesn't" {
   var game = Game.new(drive_in(picture, each(Mode.all)), Cell { x: 1, y: 2 })
   game.pry()
   game.hop(:left)
-  for _ in 0..15 { game.tick() }
+  wait(edit game, 15)
   expect news_on(game) == "She hauls! 2 logs let go at once."
 
   var hasty = copy game
   hasty.skip_ahead()
   expect hasty.drive.delivered == 180
 
-  for _ in 0..50 { game.tick() }
+  wait(edit game, 50)
   expect news_on(game) == "Running clear, with 2 logs to go. Press f to skip ahead."
 }
 
@@ -818,17 +816,15 @@ test "every mark shows in any palette, as a flooding jam is tested, loosens and 
   set_time_limit(120s)
   var drive = if seed % 2 == 0 { on_a_key_log(seed).drive } else { jam.generate(seed, seed % 5) }
   while drive.water < flood.crest { _ = drive.tick() }
-  logs = copy drive.afloat
-  biggest =
-    pile.piles(drive.river, logs).max_by(found => found.members.size) else panic("it floods")
-  var game = Game.new(drive, logs[biggest.key_logs(logs)[0]].cell(1))
+  key = biggest_piles_key(drive) else panic("a flood has a jam")
+  var game = Game.new(drive, key.cell(1))
   game.test_strain()
   expect_every_mark_shows(game)
 
   // The driver stays on the log, and so is thrown, swims and shivers.
   game.pry()
   for _ in 0..12 {
-    for _ in 0..7 { game.tick() }
+    wait(edit game, 7)
     expect_every_mark_shows(game)
   }
 }
@@ -871,9 +867,8 @@ test "the screen says FLOOD! just while there is one, and hides no news for it" 
   var rng = random.new(seed)
   var drive = if seed % 2 == 0 { on_a_key_log(seed).drive } else { jam.generate(seed, seed % 5) }
   while drive.water < flood.crest - 10 { _ = drive.tick() }
-  logs = copy drive.afloat
-  held = pile.piles(drive.river, logs).flat_map(found => found.members)
-  game = Game.new(drive, logs[held[rng.below(held.size)]].cell(1))
+  held = held_logs(drive)
+  game = Game.new(drive, held[rng.below(held.size)].cell(1))
   var app = App { river_number: 1, game, is_paused: false }
 
   (columns, rows) = [(60, 20), (80, 24), (160, 50)][rng.below(3)]

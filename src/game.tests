@@ -2,12 +2,10 @@ import random
 import ./app { App }
 import ./current
 import ./helpers { held_logs, running_letters, wait }
-import ./pictures { drive_in, letters, two_rocks, with_run_out }
+import ./pictures { game_in, letters, two_rocks, with_run_out }
 import ./river { River }
 import ./timber { Timber }
 import ./wording
-
-fn game_in(picture: Str, x: Int, y: Int) -> Game { Game.new(drive_in(picture), Cell { x, y }) }
 
 fn Game.place(self) -> (Int, Int) { (@driver.spot.cell.x, @driver.spot.cell.y) }
 
@@ -283,12 +281,8 @@ test "a burst of shoves remembers each picture once" {
   expect game.driver.glimpses.size == 2
 }
 
-fn round_in(picture: Str, x: Int, y: Int) -> Game {
-  Game.new(drive_in(with_run_out(picture), :ice_jams), Cell { x, y })
-}
-
 test "a round of the ice jams ends after three minutes" {
-  var game = round_in(small_jam, 0, 0)
+  var game = game_in(with_run_out(small_jam), 0, 0, :ice_jams)
   expect game.seconds_left() == 180
   wait(edit game, 1799)
   expect not game.is_over()
@@ -301,7 +295,7 @@ fn Game.hop_along(edit self, directions: [Direction]) {
 }
 
 test "a round has three tests, and a loose log or one that's been tested is free" {
-  var game = Game.new(drive_in(two_rocks, :ice_jams), Cell { x: 3, y: 2 })
+  var game = game_in(two_rocks, 3, 2, :ice_jams)
   game.test_strain()
   game.test_strain()
   expect game.tests_left == 2
@@ -328,7 +322,8 @@ test "a round has three tests, and a loose log or one that's been tested is free
 }
 
 test "a tested log that's shoved off its rock and straight back costs another test" {
-  var game = round_in("#============#\n#..AAA.......#\n#..*.........#", 4, 1)
+  var game =
+    game_in(with_run_out("#============#\n#..AAA.......#\n#..*.........#"), 4, 1, :ice_jams)
   game.test_strain()
   game.shove(:left)
   game.shove(:right)
@@ -383,7 +378,7 @@ const two_wedges = """
   """
 
 test "a wrong pry adds half the gauge, lets none out, and sticks the peavey for eight seconds" {
-  var game = round_in(two_wedges, 8, 3)
+  var game = game_in(with_run_out(two_wedges), 8, 3, :ice_jams)
   wait(edit game, 120)
   expect game.drive.water == 200
   game.pry()
@@ -417,7 +412,7 @@ test "a wrong pry adds half the gauge, lets none out, and sticks the peavey for 
 }
 
 test "a tested log that stays held while others are freed is still free to test" {
-  var game = round_in(two_wedges, 8, 3)
+  var game = game_in(with_run_out(two_wedges), 8, 3, :ice_jams)
   game.test_strain()
   game.hop(:left)
   game.pry()
@@ -435,7 +430,7 @@ test "in the drive, a lesser wedge can be pried at no cost" {
 }
 
 test "Space that's held down on the key isn't wrong, and the water drops as in the drive" {
-  var game = round_in(two_wedges, 4, 3)
+  var game = game_in(with_run_out(two_wedges), 4, 3, :ice_jams)
   wait(edit game, 196)
   for _ in 0..15 {
     game.pry()
@@ -463,26 +458,23 @@ test "Space isn't wrong on a pinned log, a loose one, a stranded one, or either 
     (6, 2, Notice.gave),
   )
 
-  var game = round_in(picture, x, y)
+  var game = game_in(with_run_out(picture), x, y, :ice_jams)
   game.pry()
   expect game.notice() == notice and game.wrong_pries == 0 and game.drive.water == 0
 }
 
 test "when the first key leaves two jams, the smaller one's key isn't wrong" {
-  var game = round_in(
+  picture = """
+    #============#
+    #JJJ.........#
+    #III.........#
+    #HHH.........#
+    #GGG......NNN#
+    #..DDDD.EEE..#
+    #BBB.AAAA.CCC#
+    #.*.o.*..o.*.#
     """
-      #============#
-      #JJJ.........#
-      #III.........#
-      #HHH.........#
-      #GGG......NNN#
-      #..DDDD.EEE..#
-      #BBB.AAAA.CCC#
-      #.*.o.*..o.*.#
-      """,
-    8,
-    6,
-  )
+  var game = game_in(with_run_out(picture), 8, 6, :ice_jams)
   game.pry()
   game.hop(:right)
   wait(edit game, 200)
@@ -522,7 +514,8 @@ test "skipping to the end of a drive adds its last three logs to the tally" {
 }
 
 test "skipping works with a stuck peavey, costs no test, and leaves a rider on the boom" {
-  var game = round_in("#============#\n#.CCC.DDD....#\n#..AAAA.BBB..#\n#..o*....*.o.#", 6, 2)
+  picture = "#============#\n#.CCC.DDD....#\n#..AAAA.BBB..#\n#..o*....*.o.#"
+  var game = game_in(with_run_out(picture), 6, 2, :ice_jams)
   game.pry()
   game.hop(:right)
   game.pry()
@@ -588,7 +581,7 @@ test "f skips ahead with a whole winter's cut crowded below the dam" (seed: u16)
 }
 
 test "a refusal to skip lasts as long as other news, and gives way to the next" {
-  var game = round_in(small_jam, 7, 3)
+  var game = game_in(with_run_out(small_jam), 7, 3, :ice_jams)
   game.skip_ahead()
   wait(edit game, notice_ticks - 1)
   expect game.notice() == :work_to_do

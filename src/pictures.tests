@@ -2,6 +2,7 @@
 // stepping stone, `=` planks and `.` water. Each capital letter is a log, and A has the id 0.
 import random
 import ./drive { Drive }
+import ./game { Game }
 import ./grid { Cell }
 import ./mode { Mode }
 import ./river { River, Row }
@@ -74,6 +75,11 @@ pub const two_rocks = """
 
 pub fn drive_in(picture: Str, mode: Mode = :drive) -> Drive {
   Drive.new(river_in(picture), logs_in(picture), [], random.new(1), mode)
+}
+
+// The driver starts at `x` and `y`.
+pub fn game_in(picture: Str, x: Int, y: Int, mode: Mode = :drive) -> Game {
+  Game.new(drive_in(picture, mode), Cell { x, y })
 }
 
 // Adds straight water and a boom below a picture that's 14 cells wide.

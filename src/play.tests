@@ -6,7 +6,7 @@ import ./driver { Driver, full_balance }
 import ./game { Game }
 import ./grid { Cell, Direction, Side }
 import ./helpers { biggest_piles_key, expect_sound, held_logs, wait }
-import ./pictures { drive_in, two_rocks }
+import ./pictures { game_in, two_rocks }
 import ./pile
 import ./river { River }
 import ./timber { Timber }
@@ -203,7 +203,7 @@ fn mash(edit game: Game, seed: Int, presses: Int) {
 test "whatever keys are pressed, a dry driver has something to stand on" (seed: u32) {
   set_time_limit(120s)
   var on_a_river = Game.generate(seed)
-  var on_a_jam = Game.new(drive_in(two_rocks), Cell { x: 8, y: 6 })
+  var on_a_jam = game_in(two_rocks, 8, 6)
   mash(edit on_a_river, seed, 1000)
   mash(edit on_a_jam, seed, 300)
 

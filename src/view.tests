@@ -8,7 +8,7 @@ import ./grid { Cell, Side }
 import ./helpers { biggest_piles_key, held_logs, wait }
 import ./jam
 import ./mode { Mode }
-import ./pictures { drive_in, letters, two_rocks, with_run_out }
+import ./pictures { drive_in, game_in, letters, two_rocks, with_run_out }
 import ./tiles { Tile, tiles_on, visible_text }
 import ./timber { Timber }
 
@@ -58,7 +58,7 @@ test "the river moves in real time, but not behind the instructions" {
 }
 
 test "a drive ends in a tally, and n starts the next river" {
-  game = Game.new(drive_in(with_run_out("#============#\n#..AAAA......#", 1)), Cell { x: 0, y: 0 })
+  game = game_in(with_run_out("#============#\n#..AAAA......#", 1), 0, 0)
   var app = App { river_number: 4, game, is_paused: false }, session = ui.Session.new((80, 24))
   _ = second_after("", edit session, edit app)
   text = second_after(" ", edit session, edit app)
@@ -69,7 +69,7 @@ test "a drive ends in a tally, and n starts the next river" {
 }
 
 test "z and x shove, and Space pries" {
-  var game = Game.new(drive_in(two_rocks), Cell { x: 5, y: 8 }), session = ui.Session.new((80, 24))
+  var game = game_in(two_rocks, 5, 8), session = ui.Session.new((80, 24))
   session.send_keys("zzx")
   _ = render(edit session, edit game)
   expect game.driver.spot.cell == Cell { x: 4, y: 8 }
@@ -249,7 +249,7 @@ test "a hop at wood on the screen never dunks, wherever the driver stands as a j
 }
 
 test "t shows a log's strain and where it bears, and names the key log" {
-  var game = Game.new(drive_in(two_rocks), Cell { x: 5, y: 6 }), session = ui.Session.new((80, 24))
+  var game = game_in(two_rocks, 5, 6), session = ui.Session.new((80, 24))
   session.send_keys("t")
   text = render(edit session, edit game).text()
   expect text.contains(" 3▼▼══@/") and text.contains("It sings under 3 logs. This is the key log!")
@@ -265,7 +265,7 @@ test "t lights up just the logs that press on the tested one, and marks where th
     (5, 8, "", "═/)"),
   )
 
-  var game = Game.new(drive_in(two_rocks), Cell { x, y })
+  var game = game_in(two_rocks, x, y)
   var session = ui.Session.new(each(screen_sizes[1..]))
   session.send_keys("t")
   shown = tiles_on(render(edit session, edit game), Cell { x, y })
@@ -335,7 +335,7 @@ test "the marks and lights stay true as the driver tests log after log" (seed: u
 }
 
 test "the gauges show the score, the rising water and the way to the jam" {
-  var game = Game.new(drive_in(two_rocks), Cell { x: 0, y: 14 }), session = ui.Session.new((80, 24))
+  var game = game_in(two_rocks, 0, 14), session = ui.Session.new((80, 24))
   wait(edit game, 150)
   text = render(edit session, edit game).text()
   expect text.contains("Delivered 180 ft") and text.contains("Water ███░░░░░░░  Time 7:45")
@@ -368,13 +368,13 @@ test "Safe shows just the hops that land, and each way has an arrow key and a le
 
 test "a tested log doesn't bear on one that's only drifting by below it" {
   picture = with_run_out("#============#\n#..AAAAA.....#\n#...*.BBB....#")
-  var game = Game.new(drive_in(picture), Cell { x: 5, y: 1 }), session = ui.Session.new((80, 24))
+  var game = game_in(picture, 5, 1), session = ui.Session.new((80, 24))
   session.send_keys("t")
   expect render(edit session, edit game).text().contains(" 0▼▼@/═══)")
 }
 
 test "the tally and the score tell timber that's delivered from what's lost or left" {
-  var game = Game.new(drive_in(two_rocks), Cell { x: 0, y: 0 }), session = ui.Session.new((80, 24))
+  var game = game_in(two_rocks, 0, 0), session = ui.Session.new((80, 24))
   while not game.is_over() { game.tick() }
 
   // F and G reach the mill, the flood takes C, D and E, and A and B stay on their rocks.
@@ -409,20 +409,20 @@ test "a rock still shows when a freed log has come to rest on top of it" {
 
 test "a tested log shows where it bears, even if that's only at its left end" {
   picture = with_run_out("#============#\n#.BBB........#\n#AAAA........#\n##...........#")
-  var game = Game.new(drive_in(picture), Cell { x: 4, y: 2 }), session = ui.Session.new((80, 24))
+  var game = game_in(picture, 4, 2), session = ui.Session.new((80, 24))
   session.send_keys("t")
   expect render(edit session, edit game).text().contains("▼▼ 1══@/")
 }
 
 test "a log that was tested earlier still lights up when it presses on the next one" {
-  var game = Game.new(drive_in(two_rocks), Cell { x: 4, y: 5 }), session = ui.Session.new((80, 24))
+  var game = game_in(two_rocks, 4, 5), session = ui.Session.new((80, 24))
   session.send_keys("tjt")
   shown = tiles_on(render(edit session, edit game), Cell { x: 4, y: 6 })
   expect shown.get(Cell { x: 6, y: 5 }) is some(tile) and tile.style.underline
 }
 
 test "with no tests left, t shows nothing new, but still lights up for a log that was tested" {
-  var game = Game.new(drive_in(two_rocks, :ice_jams), Cell { x: 3, y: 3 })
+  var game = game_in(two_rocks, 3, 3, :ice_jams)
   var session = ui.Session.new((80, 24))
   session.send_keys("tktjjjltjt")
   frame = render(edit session, edit game)
@@ -530,7 +530,7 @@ test "the ice jams show the round, the tests left and a stuck peavey, beside the
   expect opening.contains("Delivered 0 ft Water ░░░░░░░░░░ Time 3:00 Safe")
   expect opening.contains("Round 1 of 5 Tests left 3") and opening.contains("JAM of 10 logs")
 
-  app.game = Game.new(drive_in(two_rocks, :ice_jams), Cell { x: 8, y: 6 })
+  app.game = game_in(two_rocks, 8, 6, :ice_jams)
   text = second_after("t jll", edit session, edit app)
   expect squeezed(text).contains("Tests left 2 Peavey stuck 7s") and text.contains("Wrong pry!")
   for seconds in reverse 1..7 {
@@ -692,11 +692,7 @@ test "f keeps a driver on a rolling log dry, and works for one who's just been t
 }
 
 test "f does nothing behind the instructions, or once the time is up" {
-  game = Game.new(drive_in(with_run_out("#============#\n#..AAAA......#", 900), :ice_jams), Cell {
-    x: 0,
-    y: 0,
-  })
-
+  game = game_in(with_run_out("#============#\n#..AAAA......#", 900), 0, 0, :ice_jams)
   var app = App { river_number: 1, game, is_paused: false }, session = ui.Session.new((80, 24))
   expect second_after("pf", edit session, edit app).contains("Enter go on")
   expect app.game.drive.is_clear() and app.game.drive.delivered == 0
@@ -750,7 +746,7 @@ test "f only says there's work to do, from a round's start until its key has let
 
 test "f only says there's work to do with one stranded log, and works as soon as that's off" {
   picture = with_run_out("#============#\n#AAA.........#\n##...........#")
-  var game = Game.new(drive_in(picture, each(Mode.all)), Cell { x: 0, y: 1 })
+  var game = game_in(picture, 0, 1, each(Mode.all))
   expect_f_only_says_there_is_work(game)
 
   var session = ui.Session.new((80, 24))
@@ -767,7 +763,7 @@ test "f only says there's work to do while timber is stacked" {
 }
 
 test "f neither puts out a test's lights nor keeps them on" {
-  var game = Game.new(drive_in(two_rocks), Cell { x: 5, y: 6 })
+  var game = game_in(two_rocks, 5, 6)
   game.test_strain()
   expect_f_only_says_there_is_work(game)
   for _ in 0..50 {
@@ -781,7 +777,7 @@ test "f neither puts out a test's lights nor keeps them on" {
 
 test "the offer to skip waits for other news, but f doesn't" {
   picture = with_run_out("#============#\n#BBB.........#\n#AAA.........#\n##...........#", 60)
-  var game = Game.new(drive_in(picture, each(Mode.all)), Cell { x: 1, y: 2 })
+  var game = game_in(picture, 1, 2, each(Mode.all))
   game.pry()
   game.hop(:left)
   wait(edit game, 15)

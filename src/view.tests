@@ -1,4 +1,3 @@
-// A Session runs the view with no terminal.
 import random
 import ./bot
 import ./drive { Drive }
@@ -9,34 +8,9 @@ import ./helpers { biggest_piles_key, held_logs, wait }
 import ./jam
 import ./mode { Mode }
 import ./pictures { drive_in, game_in, letters, two_rocks, with_run_out }
+import ./screen/player { render, render_app, screen_sizes, squeezed, text_after }
 import ./tiles { Tile, tiles_on, visible_text }
 import ./timber { Timber }
-
-fn render_app(edit session: ui.Session, edit app: App, palette: ColorSupport = :ansi256) -> Frame {
-  session.render((edit provider) => with ui.View = edit provider { show(edit app, palette) })
-}
-
-fn render(edit session: ui.Session, edit game: Game, palette: ColorSupport = :ansi256) -> Frame {
-  var app = App { river_number: 1, game, is_paused: false }
-  frame = render_app(edit session, edit app, palette)
-  game = app.game
-  frame
-}
-
-// Types some keys, lets some ticks go by, and returns the text on the screen.
-fn ticks_after(keys: Str, ticks: Int, edit session: ui.Session, edit app: App) -> Text {
-  session.send_keys(keys)
-  for _ in 0..ticks {
-    _ = render_app(edit session, edit app)
-    session.advance(100ms)
-  }
-
-  render_app(edit session, edit app).text()
-}
-
-fn second_after(keys: Str, edit session: ui.Session, edit app: App) -> Text {
-  ticks_after(keys, 10, edit session, edit app)
-}
 
 test "the screen shows the river, the woods, the logs and the driver" {
   var game = Game.generate(1), session = ui.Session.new((80, 24))
@@ -46,25 +20,25 @@ test "the screen shows the river, the woods, the logs and the driver" {
 
 test "the river moves in real time, but not behind the instructions" {
   var app = App.new(1), session = ui.Session.new((80, 24))
-  text = second_after("", edit session, edit app)
+  text = text_after(edit session, edit app, "", ticks: 10)
   expect text.contains("The ice is out") and text.contains("Enter drive on") and app.game.ticks == 0
 
-  _ = second_after("\r", edit session, edit app)
+  _ = text_after(edit session, edit app, "\r", ticks: 10)
   expect app.game.ticks == 10
 
   spot = app.game.driver.spot
-  _ = second_after("ph", edit session, edit app)
+  _ = text_after(edit session, edit app, "ph", ticks: 10)
   expect app.game.ticks == 10 and app.game.driver.spot == spot
 }
 
 test "a drive ends in a tally, and n starts the next river" {
   game = game_in(with_run_out("#============#\n#..AAAA......#", 1), 0, 0)
   var app = App { river_number: 4, game, is_paused: false }, session = ui.Session.new((80, 24))
-  _ = second_after("", edit session, edit app)
-  text = second_after(" ", edit session, edit app)
+  _ = text_after(edit session, edit app, "", ticks: 10)
+  text = text_after(edit session, edit app, " ", ticks: 10)
   expect text.contains("Delivered               160 board feet") and text.contains("Every stick!")
 
-  expect second_after("n", edit session, edit app).contains("Delivered 0 ft")
+  expect text_after(edit session, edit app, "n", ticks: 10).contains("Delivered 0 ft")
   expect app.river_number == 5 and app.game.drive.river == Game.generate(5).drive.river
 }
 
@@ -82,9 +56,6 @@ test "the driver is in view on a screen of any size" (columns: u8, rows: u8) {
   text = render(edit session, edit game).text()
   if columns >= 10 and rows >= 6 { expect text.contains("@") }
 }
-
-// The first two scroll sideways, and from 115 columns on, a cell is three columns wide.
-const screen_sizes: [(Int, Int)] = [(24, 12), (50, 20), (80, 24), (114, 24), (115, 24), (160, 50)]
 
 // A drive that has been left alone until it has a big jam, with the driver on the key log.
 fn on_a_key_log(seed: Int) -> Game {
@@ -441,12 +412,9 @@ test "with no tests left, t shows nothing new, but still lights up for a log tha
   expect shown.get(Cell { x: 4, y: 2 }) is some(tile) and tile.style.underline
 }
 
-// The screen's text, with each run of spaces cut down to one.
-fn squeezed(text: Str) -> Text { text.words().list().join(" ") }
-
 test "a round's panel waits for Enter, and the next round starts afresh" {
   var app = App.new(7, :ice_jams), session = ui.Session.new(each((60, 20), (80, 24)))
-  _ = second_after("\r", edit session, edit app)
+  _ = text_after(edit session, edit app, "\r", ticks: 10)
   start = copy app.game.drive
   lesser = start.afloat.first_where(log => pile.is_lesser_wedge(start.river, start.afloat, log.id))
   bot.pry_and_run(edit app.game, lesser else panic("a jam has two wedges"))
@@ -454,7 +422,7 @@ test "a round's panel waits for Enter, and the next round starts afresh" {
 
   drive = copy app.game.drive
   left = drive.afloat.sum(log => timber.board_feet(log.length))
-  text = squeezed(second_after(" nrp", edit session, edit app))
+  text = squeezed(text_after(edit session, edit app, " nrp", ticks: 10))
   expect text.contains("Round 1 of 5 is over") and text.contains("Wrong pries 1")
   expect text.contains("Delivered {drive.delivered.with_commas()} board feet")
   expect text.contains("Lost to floods {drive.lost.with_commas()} board feet")
@@ -474,14 +442,14 @@ test "five cleared rounds end in a full tally, and n and r stay with the ice jam
   expect wording.parting_score(app)
     == "River 7, ice jams: you delivered 0 of {all_timber} board feet."
   for cut in cuts {
-    _ = second_after("\r", edit session, edit app)
+    _ = text_after(edit session, edit app, "\r", ticks: 10)
     expect wording.parting_score(app).contains(" {delivered.with_commas()} of {all_timber} ")
     bot.clear_round(edit app.game)
     delivered += cut
     expect wording.parting_score(app).contains(" {delivered.with_commas()} of {all_timber} ")
   }
 
-  text = squeezed(second_after("\r", edit session, edit app))
+  text = squeezed(text_after(edit session, edit app, "\r", ticks: 10))
   for at, cut in cuts {
     expect text.contains("Round {at + 1} {cut.with_commas()} 0 0 0")
   }
@@ -489,7 +457,7 @@ test "five cleared rounds end in a full tally, and n and r stay with the ice jam
   expect text.contains("Total {all_timber} 0 0 0") and text.contains("r this one again")
 
   (key, river_number) = each(("r", 7), ("n", 8))
-  _ = second_after(key, edit session, edit app)
+  _ = text_after(edit session, edit app, key, ticks: 10)
   expect app.round_number() == 1 and app.round_count() == 5 and app.game.ticks == 10
   expect app.game.drive.afloat == Game.ice_jam(river_number, 0).drive.afloat
 }
@@ -531,24 +499,24 @@ test "the ice jams show the round, the tests left and a stuck peavey, beside the
   expect opening.contains("Round 1 of 5 Tests left 3") and opening.contains("JAM of 10 logs")
 
   app.game = game_in(two_rocks, 8, 6, :ice_jams)
-  text = second_after("t jll", edit session, edit app)
+  text = text_after(edit session, edit app, "t jll", ticks: 10)
   expect squeezed(text).contains("Tests left 2 Peavey stuck 7s") and text.contains("Wrong pry!")
   for seconds in reverse 1..7 {
-    later = second_after(" ", edit session, edit app)
+    later = text_after(edit session, edit app, " ", ticks: 10)
     expect later.contains("Peavey stuck {seconds}s")
   }
 
-  expect not second_after("", edit session, edit app).contains("Peavey stuck")
+  expect not text_after(edit session, edit app, "", ticks: 10).contains("Peavey stuck")
 }
 
 test "i switches between the drive and the ice jams, but only before play has begun" {
   var app = App.new(7), session = ui.Session.new((80, 24))
-  expect second_after("i", edit session, edit app).contains("Ice Jams: river 7")
-  expect second_after("i", edit session, edit app).contains("Spring Log Drive: river 7")
+  expect text_after(edit session, edit app, "i", ticks: 10).contains("Ice Jams: river 7")
+  expect text_after(edit session, edit app, "i", ticks: 10).contains("Spring Log Drive: river 7")
   expect app.game.drive.afloat == Game.generate(7).drive.afloat
 
   // Not even a tick goes by before this pause.
-  text = second_after("i\rpi", edit session, edit app)
+  text = text_after(edit session, edit app, "i\rpi", ticks: 10)
   expect text.contains("Ice Jams: river 7") and not text.contains("i the drive")
   expect app.game.drive.afloat == App.new(7, :ice_jams).game.drive.afloat
 }
@@ -563,12 +531,6 @@ test "both sets of instructions show every line whole, from 60 by 20 up" {
   text = render_app(edit session, edit app).text()
   expect squeezed(text).contains(keys)
   for line in wording.instructions(app).lines() { expect text.contains(line) }
-}
-
-// Types some keys, and returns the text on the screen before any time has gone by.
-fn just_after(keys: Str, edit session: ui.Session, edit app: App) -> Text {
-  session.send_keys(keys)
-  squeezed(render_app(edit session, edit app).text())
 }
 
 // The given round of river 7's ice jams, counting from 1.
@@ -596,14 +558,14 @@ test "f finishes a cleared round at once, and holding it down skips no panel" {
   var app = in_round(1), session = ui.Session.new(each((60, 20), (80, 24)))
   bot.pry_keys_until(edit app.game, game => is_past_the_rocks(game) and game.notice() is none)
   offer = "Running clear, with {app.game.drive.afloat.size} logs to go. Press f to skip ahead."
-  expect just_after("", edit session, edit app).contains(offer)
+  expect squeezed(text_after(edit session, edit app, "")).contains(offer)
 
-  panel = just_after("fff", edit session, edit app)
+  panel = squeezed(text_after(edit session, edit app, "fff"))
   expect panel.contains("Round 1 of 5 is over") and shows_timber(panel, "1,660", "0")
   expect not panel.contains("Press f")
-  expect squeezed(second_after("fff", edit session, edit app)) == panel
+  expect squeezed(text_after(edit session, edit app, "fff", ticks: 10)) == panel
 
-  expect just_after("\r", edit session, edit app).contains("Round 2 of 5 Tests left 3")
+  expect squeezed(text_after(edit session, edit app, "\r")).contains("Round 2 of 5 Tests left 3")
   expect app.game.drive.afloat == Game.ice_jam(7, 1).drive.afloat
   expect wording.parting_score(app)
     == "River 7, ice jams: you delivered 1,660 of 14,620 board feet."
@@ -616,25 +578,25 @@ test "f delivers what a flood has left, and none of what it took" {
 
   bot.pry_keys_until(edit app.game, is_past_the_rocks)
   expect not app.game.is_over() and app.game.seconds_left() > 60
-  expect shows_timber(just_after("f", edit session, edit app), "520", "1,140")
+  expect shows_timber(squeezed(text_after(edit session, edit app, "f")), "520", "1,140")
 }
 
 test "f stops where the timber would have jammed again, and play goes on from there" {
   var app = App.new(2), session = ui.Session.new((80, 24))
   app.resume()
   wait(edit app.game, 430)
-  before = ticks_after("jj ", 20, edit session, edit app)
+  before = text_after(edit session, edit app, "jj ", ticks: 20)
   expect before.contains("Time 7:15") and before.contains("It's rolling!")
 
   row = app.game.driver.spot.cell.y
   var waited = copy app.game
   while waited.drive.is_clear() { waited.tick() }
-  text = just_after("f", edit session, edit app)
+  text = squeezed(text_after(edit session, edit app, "f"))
   expect not text.contains("tally") and text.contains("Delivered 0 ft")
   expect text.contains("Time 7:02") and text.contains("JAM of 3 logs here")
   expect app.game.driver.spot.cell.y > row + 6 and app.game.drive.afloat == waited.drive.afloat
   expect app.game.driver.can_act() and app.game.driver.dunkings == 0
-  expect just_after("f", edit session, edit app).contains("There's still work to do.")
+  expect squeezed(text_after(edit session, edit app, "f")).contains("There's still work to do.")
 }
 
 test "f delivers no timber that's too far from the mill for the time that's left" {
@@ -647,11 +609,11 @@ test "f delivers no timber that's too far from the mill for the time that's left
   }
 
   while app.game.seconds_left() > 5 { app.game.tick() }
-  _ = ticks_after(" ", 15, edit session, edit app)
+  _ = text_after(edit session, edit app, " ", ticks: 15)
   expect app.game.drive.is_clear()
 
   (keys, ticks) = each(("", 35), ("f", 0))
-  panel = squeezed(ticks_after(keys, ticks, edit session, edit app))
+  panel = squeezed(text_after(edit session, edit app, keys, ticks))
   expect shows_timber(panel, "160", "1,140", left: "360")
 }
 
@@ -669,9 +631,9 @@ test "f brings in a cleared round from a log that's about to throw the driver" {
 
   last = app.game.drive.afloat.min_by(log => log.y) else panic("logs are still afloat")
   app.game = Game.new(app.game.drive, last.cell(1))
-  expect ticks_after("", 14, edit session, edit app).contains("It's rolling! Hop! █░")
+  expect text_after(edit session, edit app, "", ticks: 14).contains("It's rolling! Hop! █░")
 
-  expect shows_timber(just_after("f", edit session, edit app), "1,660", "0")
+  expect shows_timber(squeezed(text_after(edit session, edit app, "f")), "1,660", "0")
   expect app.game.driver.dunkings == 0
 }
 
@@ -684,9 +646,9 @@ test "f keeps a driver on a rolling log dry, and works for one who's just been t
 
   (ticks, warning, dunkings) = each((15, "It's rolling! Hop!", 0), (16, "rolls you under!", 1))
   wait(edit app.game, ticks)
-  expect just_after("", edit session, edit app).contains(warning)
+  expect squeezed(text_after(edit session, edit app, "")).contains(warning)
 
-  text = squeezed(second_after("ff", edit session, edit app))
+  text = squeezed(text_after(edit session, edit app, "ff", ticks: 10))
   expect text.contains("Round 5 {app.game.drive.cut.with_commas()} 0 0 0")
   expect text.contains("Dunkings {dunkings}") and not text.contains("It's rolling!")
 }
@@ -694,12 +656,12 @@ test "f keeps a driver on a rolling log dry, and works for one who's just been t
 test "f does nothing behind the instructions, or once the time is up" {
   game = game_in(with_run_out("#============#\n#..AAAA......#", 900), 0, 0, :ice_jams)
   var app = App { river_number: 1, game, is_paused: false }, session = ui.Session.new((80, 24))
-  expect second_after("pf", edit session, edit app).contains("Enter go on")
+  expect text_after(edit session, edit app, "pf", ticks: 10).contains("Enter go on")
   expect app.game.drive.is_clear() and app.game.drive.delivered == 0
 
-  _ = second_after("\r", edit session, edit app)
+  _ = text_after(edit session, edit app, "\r", ticks: 10)
   while not app.game.is_over() { app.game.tick() }
-  expect just_after("f", edit session, edit app).contains("Round 1 0 0 160 0")
+  expect squeezed(text_after(edit session, edit app, "f")).contains("Round 1 0 0 160 0")
 }
 
 // On an 80 by 24 screen.
@@ -843,18 +805,18 @@ test "every mark shows in any palette, from the dam to the mill" {
 
 test "FLOOD! shows beside other news, from a wrong pry until the water falls" {
   var app = in_round(1), session = ui.Session.new(each((60, 20), (80, 24)))
-  expect not ticks_after("jjjjjjjlllk", 300, edit session, edit app).contains("FLOOD!")
-  _ = second_after("", edit session, edit app)
+  expect not text_after(edit session, edit app, "jjjjjjjlllk", ticks: 300).contains("FLOOD!")
+  _ = text_after(edit session, edit app, "", ticks: 10)
 
-  pried = just_after(" jhhh", edit session, edit app)
+  pried = squeezed(text_after(edit session, edit app, " jhhh"))
   expect pried.contains("Wrong pry! That isn't the key.") and pried.contains("FLOOD!")
-  hauled = ticks_after("", 15, edit session, edit app)
+  hauled = text_after(edit session, edit app, "", ticks: 15)
   expect hauled.contains("She hauls! 4 logs let go at once.") and hauled.contains("FLOOD!")
 
   while app.game.drive.water == flood.crest { app.game.tick() }
-  expect not just_after("", edit session, edit app).contains("FLOOD!")
+  expect not squeezed(text_after(edit session, edit app, "")).contains("FLOOD!")
   while not app.game.is_over() { app.game.tick() }
-  expect shows_timber(just_after("", edit session, edit app), "770", "730", left: "160")
+  expect shows_timber(squeezed(text_after(edit session, edit app, "")), "770", "730", left: "160")
 }
 
 // The player presses keys at random, on a jam that's about to flood.
@@ -872,7 +834,7 @@ test "the screen says FLOOD! just while there is one, and hides no news for it" 
   for _ in 0..150 {
     lost = app.game.drive.lost
     key = ["", "", "", "", "h", "j", "k", "l", "z", "x", "t", "f", " "][rng.below(13)]
-    text = ticks_after(key, 1, edit session, edit app)
+    text = text_after(edit session, edit app, key, ticks: 1)
     expect text.contains("FLOOD!") == (app.game.drive.water == flood.crest)
     if app.game.drive.lost > lost { expect text.contains("FLOOD!") }
 
@@ -887,11 +849,11 @@ test "the screen says FLOOD! just while there is one, and hides no news for it" 
 
 test "the news of a stuck peavey goes with the countdown" {
   var app = in_round(1), session = ui.Session.new((80, 24))
-  _ = ticks_after("jjjjjjjlllk jhhh", 76, edit session, edit app)
-  stuck = ticks_after(" ", 2, edit session, edit app)
+  _ = text_after(edit session, edit app, "jjjjjjjlllk jhhh", ticks: 76)
+  stuck = text_after(edit session, edit app, " ", ticks: 2)
   expect stuck.contains("Peavey stuck 1s") and stuck.contains("Your peavey is stuck.")
 
-  free = ticks_after("", 4, edit session, edit app)
+  free = text_after(edit session, edit app, "", ticks: 4)
   expect not free.contains("stuck") and free.contains("JAM of 6 logs here")
 }
 
@@ -899,11 +861,11 @@ test "a tested log loses its number when it's freed, even if it's caught a row l
   var app = App.new(129, :ice_jams), session = ui.Session.new((80, 24))
   app.resume()
   for _ in 0..3 { app.start_next_round() }
-  _ = ticks_after("jjjjjjlllkl hjhhh", 50, edit session, edit app)
-  expect just_after("lllkklllkkkt", edit session, edit app).contains("Tests left 2")
+  _ = text_after(edit session, edit app, "jjjjjjlllkl hjhhh", ticks: 50)
+  expect squeezed(text_after(edit session, edit app, "lllkklllkkkt")).contains("Tests left 2")
   [id] = app.game.tested else panic("one log was tested")
 
-  _ = ticks_after("jjjhjj kkhh", 65, edit session, edit app)
+  _ = text_after(edit session, edit app, "jjjhjj kkhh", ticks: 65)
   shown = tiles_on(render_app(edit session, edit app), app.game.driver.spot.cell)
   expect not shown.any((_, tile) => tile.has_number())
 
@@ -911,5 +873,5 @@ test "a tested log loses its number when it's freed, even if it's caught a row l
   caught = drive.afloat.first_where(log => log.id == id) else panic("it's still afloat")
   hops = bot.route(drive.river, drive.afloat, app.game.driver, cell => caught.covers(cell))
   for hop in (hops else panic("it's within reach")) { app.game.hop(hop) }
-  expect just_after("t", edit session, edit app).contains("Tests left 1")
+  expect squeezed(text_after(edit session, edit app, "t")).contains("Tests left 1")
 }

@@ -1,0 +1,50 @@
+// Types at the game and reads its screen, for tests. A Session runs the view with no terminal.
+import colors { ColorSupport }
+import extra/term_ui as ui
+import extra/tui { Frame }
+import ../app { App }
+import ../game { Game }
+import ../view
+
+// The first two scroll sideways, and from 115 columns on, a cell is three columns wide.
+pub const screen_sizes: [(Int, Int)] = [
+  (24, 12),
+  (50, 20),
+  (80, 24),
+  (114, 24),
+  (115, 24),
+  (160, 50),
+]
+
+pub fn render_app(
+  edit session: ui.Session,
+  edit app: App,
+  palette: ColorSupport = :ansi256,
+) -> Frame {
+  session.render((edit provider) => with ui.View = edit provider { view.show(edit app, palette) })
+}
+
+pub fn render(
+  edit session: ui.Session,
+  edit game: Game,
+  palette: ColorSupport = :ansi256,
+) -> Frame {
+  var app = App { river_number: 1, game, is_paused: false }
+  frame = render_app(edit session, edit app, palette)
+  game = app.game
+  frame
+}
+
+// Types some keys at once, lets any `ticks` go by, and returns the text on the screen.
+pub fn text_after(edit session: ui.Session, edit app: App, keys: Str, ticks: Int = 0) -> Text {
+  session.send_keys(keys)
+  for _ in 0..ticks {
+    _ = render_app(edit session, edit app)
+    session.advance(100ms)
+  }
+
+  render_app(edit session, edit app).text()
+}
+
+// The same text, with each run of spaces and line breaks cut down to one space.
+pub fn squeezed(text: Str) -> Text { text.words().list().join(" ") }

@@ -33,3 +33,14 @@ pub fn expect_sound(drive: Drive) {
   on_the_way = drive.afloat.map(log => log.length) + drive.stacked
   expect drive.delivered + drive.lost + on_the_way.sum(length => board_feet(length)) == drive.cut
 }
+
+// A drive that has been left alone until it has a big jam, with the driver on the key log.
+pub fn on_a_key_log(seed: Int) -> Game {
+  var drive = Drive.generate(seed)
+  loop {
+    for _ in 0..50 { _ = drive.tick() }
+    piles = pile.piles(drive.river, drive.afloat)
+    big = piles.first_where(found => found.members.size >= 8) else continue
+    return Game.new(drive, drive.afloat[big.key_logs(drive.afloat)[0]].cell(1))
+  }
+}

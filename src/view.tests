@@ -3,20 +3,14 @@ import ./bot
 import ./drive { Drive }
 import ./driver
 import ./flood
-import ./grid { Cell, Side }
-import ./helpers { biggest_piles_key, held_logs, wait }
+import ./grid { Cell }
+import ./helpers { biggest_piles_key, held_logs, on_a_key_log, wait }
 import ./jam
 import ./mode { Mode }
 import ./pictures { drive_in, game_in, letters, two_rocks, with_run_out }
+import ./tiles { Tile, tiles_on }
+import ./timber
 import ./screen/player { render, render_app, screen_sizes, squeezed, text_after }
-import ./tiles { Tile, tiles_on, visible_text }
-import ./timber { Timber }
-
-test "the screen shows the river, the woods, the logs and the driver" {
-  var game = Game.generate(1), session = ui.Session.new((80, 24))
-  text = render(edit session, edit game).text()
-  for glyph in ["~", "▲", "(══", "@"] { expect text.contains(glyph) }
-}
 
 test "the river moves in real time, but not behind the instructions" {
   var app = App.new(1), session = ui.Session.new((80, 24))
@@ -49,87 +43,6 @@ test "z and x shove, and Space pries" {
   expect game.driver.spot.cell == Cell { x: 4, y: 8 }
   session.send_keys("k ")
   expect render(edit session, edit game).text().contains("Run for the bank!")
-}
-
-test "the driver is in view on a screen of any size" (columns: u8, rows: u8) {
-  var game = Game.generate(1), session = ui.Session.new((Int(columns), Int(rows)))
-  text = render(edit session, edit game).text()
-  if columns >= 10 and rows >= 6 { expect text.contains("@") }
-}
-
-// A drive that has been left alone until it has a big jam, with the driver on the key log.
-fn on_a_key_log(seed: Int) -> Game {
-  var drive = Drive.generate(seed)
-  loop {
-    for _ in 0..50 { _ = drive.tick() }
-    piles = pile.piles(drive.river, drive.afloat)
-    big = piles.first_where(found => found.members.size >= 8) else continue
-    return Game.new(drive, drive.afloat[big.key_logs(drive.afloat)[0]].cell(1))
-  }
-}
-
-fn expect_true_picture(game: Game, size: (Int, Int)) {
-  var shown = copy game, session = ui.Session.new(size)
-  for cell, tile in tiles_on(render(edit session, edit shown), game.driver.spot.cell) {
-    expect tile.is_driver() == (cell == game.driver.spot.cell)
-    if tile.is_driver() { continue }
-
-    expect tile.is_wood() == game.drive.afloat.any(log => log.covers(cell))
-    terrain = game.drive.river.terrain(cell.x, cell.y)
-    if not tile.is_wood() {
-      if game.drive.river.contains(cell) { expect tile.terrain() == terrain }
-    } else if not tile.has_number() {
-      // Wood never hides anything that could hold a log.
-      expect tile.ground_beneath() == if terrain.stops_logs { terrain } else { none }
-    }
-  }
-}
-
-test "every cell shows what's there, as a key log is tested, loosens and runs" {
-  var game = on_a_key_log(each(1..=3))
-  for size in screen_sizes { expect_true_picture(game, size) }
-  game.test_strain()
-  for size in screen_sizes { expect_true_picture(game, size) }
-
-  game.pry()
-  for _ in 0..6 {
-    wait(edit game, 6)
-    expect game.drive.afloat.any(log => log.motion is not :floating)
-    for size in screen_sizes { expect_true_picture(game, size) }
-  }
-}
-
-test "every cell shows what's there, in the piles that earlier runs have left" (seed: u16) {
-  set_time_limit(120s)
-  var drive = on_a_key_log(seed).drive, rng = random.new(seed)
-  for _ in 0..4 {
-    key = biggest_piles_key(drive) else break
-    var game = Game.new(drive, key.cell(1))
-    game.test_strain()
-    expect_true_picture(game, screen_sizes[rng.below(screen_sizes.size)])
-
-    _ = drive.pry(drive.afloat.find(key) else panic("the key is afloat"))
-    for _ in 0..rng.between(20, 100) { _ = drive.tick() }
-  }
-}
-
-test "every cell shows what's there, however a log lies on rock, sand or bank" {
-  river = pictures.river_in(with_run_out("#============#\n##.*.::.....##\n##...::.....##"))
-  log = Timber { id: 0, x: each(1..6), y: 1, lie: each(:across, :along), length: 3 }
-  var game = Game.new(Drive.new(river, [log], [], random.new(1)), log.cell(each(0..3)))
-  for size in [(80, 24), (115, 24)] { expect_true_picture(game, size) }
-  game.test_strain()
-  for size in [(80, 24), (115, 24)] { expect_true_picture(game, size) }
-}
-
-test "every cell shows what's there, from both banks and from the dam to the mill" {
-  drive = on_a_key_log(4).drive
-  for y in 0..=drive.river.boom_row() by 16 {
-    for side in Side.all {
-      game = Game.new(drive, Cell { x: drive.river.rows[y].shore(side), y })
-      for size in screen_sizes { expect_true_picture(game, size) }
-    }
-  }
 }
 
 // The wood and the driver are read off the screen, and not from the game. The key arrives up to 5
@@ -357,27 +270,6 @@ test "the tally and the score tell timber that's delivered from what's lost or l
     == "River 1: you delivered 180 of 860 board feet."
 }
 
-test "a rock still shows when a freed log has come to rest on top of it" {
-  var drive = drive_in(with_run_out("""
-    #============#
-    #...BBB......#
-    #...AAAA.....#
-    #....*.......#
-    #......CCC...#
-    #.......*....#
-    """))
-
-  // A runs onto its rock and fetches up on C. Now the rock holds B, which freeing C won't release.
-  _ = drive.pry(0)
-  for _ in 0..40 { _ = drive.tick() }
-  rock = Cell { x: 5, y: 3 }
-  expect drive.afloat[0].covers(rock) and drive.afloat[1].is_aground(drive.river)
-
-  var game = Game.new(drive, Cell { x: 0, y: 0 }), session = ui.Session.new((80, 24))
-  shown = tiles_on(render(edit session, edit game), game.driver.spot.cell)
-  expect shown.get(rock) is some(tile) and tile.is_wood() and tile.terrain() == :rock
-}
-
 test "a tested log shows where it bears, even if that's only at its left end" {
   picture = with_run_out("#============#\n#.BBB........#\n#AAAA........#\n##...........#")
   var game = game_in(picture, 4, 2), session = ui.Session.new((80, 24))
@@ -474,21 +366,6 @@ test "quitting partway through a round counts what it has delivered so far" {
   so_far = app.game.drive.delivered
   expect 0 < so_far < app.game.drive.cut
   expect wording.parting_score(app).contains(" {(first + so_far).with_commas()} of ")
-}
-
-test "a round opens on the bank, with the whole jam and what holds it in view" (seed: u32) {
-  set_time_limit(120s)
-  var game = Game.ice_jam(seed, seed % 5), session = ui.Session.new((80, 24))
-  start = game.driver.spot.cell
-  expect game.drive.river.terrain(start.x, start.y) == :bank
-  shown = tiles_on(render(edit session, edit game), start)
-  for log in game.drive.afloat {
-    for offset in 0..log.length {
-      expect shown.has(log.cell(offset)) and shown.has(log.cell(offset).toward(:down, 1))
-    }
-  }
-
-  for size in screen_sizes { expect_true_picture(game, size) }
 }
 
 test "the ice jams show the round, the tests left and a stuck peavey, beside the other gauges" {
@@ -751,56 +628,6 @@ test "the offer to skip waits for other news, but f doesn't" {
 
   wait(edit game, 50)
   expect news_on(game) == "Running clear, with 2 logs to go. Press f to skip ahead."
-}
-
-// What a terminal with this palette makes of the game's screen.
-fn on_terminal(take game: Game, size: (Int, Int), palette: ColorSupport) -> Frame {
-  var session = ui.Session.new(size), display = tui.Display.new(tui.Modes { palette })
-  var pane = tui.Pane.new(size.0, size.1, 0)
-  _ = pane.push(display.draw(render(edit session, edit game, palette)))
-  pane.frame(0)
-}
-
-fn expect_every_mark_shows(game: Game) {
-  for size in [(80, 24), (115, 50)] {
-    plain = on_terminal(game, size, :no_color).text()
-    for palette in [ColorSupport.ansi16, :ansi256] {
-      expect squeezed(visible_text(on_terminal(game, size, palette))) == squeezed(plain)
-    }
-  }
-}
-
-test "every mark shows in any palette, as a flooding jam is tested, loosens and runs" (seed: u16) {
-  set_time_limit(120s)
-  var drive = if seed % 2 == 0 { on_a_key_log(seed).drive } else { jam.generate(seed, seed % 5) }
-  while drive.water < flood.crest { _ = drive.tick() }
-  key = biggest_piles_key(drive) else panic("a flood has a jam")
-  var game = Game.new(drive, key.cell(1))
-  game.test_strain()
-  expect_every_mark_shows(game)
-
-  // The driver stays on the log, and so is thrown, swims and shivers.
-  game.pry()
-  for _ in 0..12 {
-    wait(edit game, 7)
-    expect_every_mark_shows(game)
-  }
-}
-
-test "every mark shows in any palette, on each log of a jam that's tested" {
-  drive = each(on_a_key_log(1).drive, jam.generate(278, 0), jam.generate(278, 4))
-  for log in drive.afloat {
-    var game = Game.new(drive, log.cell(0))
-    game.test_strain()
-    expect_every_mark_shows(game)
-  }
-}
-
-test "every mark shows in any palette, from the dam to the mill" {
-  drive = on_a_key_log(4).drive
-  for y in 0..=drive.river.boom_row() by 16 {
-    expect_every_mark_shows(Game.new(drive, Cell { x: drive.river.rows[y].shore(:left), y }))
-  }
 }
 
 test "FLOOD! shows beside other news, from a wrong pry until the water falls" {

@@ -10,7 +10,7 @@ import ./pile { Pile }
 import ./scene { Backwater, Camera }
 import ./wording
 
-table hop_keys(direction: Direction) -> [Key; 2] {
+pub table hop_keys(direction: Direction) -> [Key; 2] {
   :left  => [:left, :char('h')]
   :up    => [:up, :char('k')]
   :down  => [:down, :char('j')]

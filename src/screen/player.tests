@@ -4,6 +4,8 @@ import extra/term_ui as ui
 import extra/tui { Frame }
 import ../app { App }
 import ../game { Game }
+import ../grid { Direction }
+import ../tiles { tiles_on }
 import ../view
 
 // The first two scroll sideways, and from 115 columns on, a cell is three columns wide.
@@ -48,3 +50,14 @@ pub fn text_after(edit session: ui.Session, edit app: App, keys: Str, ticks: Int
 
 // The same text, with each run of spaces and line breaks cut down to one space.
 pub fn squeezed(text: Str) -> Text { text.words().list().join(" ") }
+
+// The ways in which the screen shows wood within three cells of a driver who's dry.
+pub fn ways_to_wood(edit session: ui.Session, edit game: Game) -> List<Direction> {
+  from = game.driver.spot.cell
+  shown = tiles_on(render(edit session, edit game), from)
+  Direction.all.filter(
+    direction => game.driver.can_act() and [1, 2, 3].any(distance => {
+      shown.get(from.toward(direction, distance)) is some(tile) and tile.is_wood()
+    })
+  )
+}

@@ -7,10 +7,10 @@ import ./grid { Cell }
 import ./helpers { biggest_piles_key, held_logs, on_a_key_log, wait }
 import ./jam
 import ./mode { Mode }
-import ./pictures { drive_in, game_in, letters, two_rocks, with_run_out }
-import ./tiles { Tile, tiles_on }
+import ./pictures { drive_in, game_in, two_rocks, with_run_out }
+import ./tiles { tiles_on }
 import ./timber
-import ./screen/player { render, render_app, screen_sizes, squeezed, text_after, ways_to_wood }
+import ./screen/player { in_round, render, render_app, shows_timber, squeezed, text_after }
 
 test "the river moves in real time, but not behind the instructions" {
   var app = App.new(1), session = ui.Session.new((80, 24))
@@ -45,92 +45,6 @@ test "z and x shove, and Space pries" {
   expect render(edit session, edit game).text().contains("Run for the bank!")
 }
 
-test "t shows a log's strain and where it bears, and names the key log" {
-  var game = game_in(two_rocks, 5, 6), session = ui.Session.new((80, 24))
-  session.send_keys("t")
-  text = render(edit session, edit game).text()
-  expect text.contains(" 3▼▼══@/") and text.contains("It sings under 3 logs. This is the key log!")
-}
-
-test "t lights up just the logs that press on the tested one, and marks where that one bears" {
-  // The last part is the tested log's cells, each by its last character.
-  (x, y, lit, marks) = each(
-    (5, 6, "CDE", "3▼═/"),
-    (9, 6, "D", "1▼/"),
-    (6, 5, "", "0▼/▼▼"),
-    (3, 3, "E", "/1▼"),
-    (5, 8, "", "═/)"),
-  )
-
-  var game = game_in(two_rocks, x, y)
-  var session = ui.Session.new(each(screen_sizes[1..]))
-  session.send_keys("t")
-  shown = tiles_on(render(edit session, edit game), Cell { x, y })
-
-  logs = game.drive.afloat
-  for cell, tile in shown {
-    expect tile.style.underline
-      == logs.any(log => log.covers(cell) and lit.contains(letters([log])))
-  }
-
-  tested = logs.first_where(log => log.covers(Cell { x, y })) else panic("the driver is on a log")
-  for offset, mark in marks.char_list() {
-    expect shown.get(tested.cell(offset)) is some(tile) and tile.text.ends_with("{mark}")
-  }
-}
-
-// A tested log has its strain on one cell, and a ▼ on every other that bears. The number hides a ▼
-// or the ground only if there's no plain cell for it.
-fn expect_true_marks(shown: Map<Cell, Tile>, game: Game, at: Size) {
-  river = game.drive.river
-  logs = game.drive.afloat
-  is_held = pile.held(river, logs)
-  var numbers = List<Int>(), hides_a_mark = false, has_plain_cell = false
-  for offset in 0..logs[at].length {
-    cell = logs[at].cell(offset)
-    tile = shown.get(cell) else return
-    if tile.is_driver() { continue }
-
-    below = cell.toward(:down, 1)
-    bears = not logs[at].covers(below)
-      and (river.terrain(below.x, below.y).stops_logs
-        or logs.find_where(log => log.covers(below)) is some(other) and is_held[other])
-    is_plain = not bears and not river.terrain(cell.x, cell.y).stops_logs
-    if is_plain { has_plain_cell = true }
-    if tile.text.trim().to_int() is some(number) {
-      numbers.push(number)
-      hides_a_mark = not is_plain
-    } else {
-      expect tile.text.contains("▼") == bears
-    }
-  }
-
-  expect numbers == [pile.strain(logs, at)] and not (hides_a_mark and has_plain_cell)
-}
-
-test "the marks and lights stay true as the driver tests log after log" (seed: u16) {
-  set_time_limit(120s)
-  var game = on_a_key_log(seed), rng = random.new(seed)
-  var session = ui.Session.new(screen_sizes[rng.between(2, 4)])
-  logs = copy game.drive.afloat
-  for _ in 0..12 {
-    game.test_strain()
-    shown = tiles_on(render(edit session, edit game), game.driver.spot.cell)
-    for at, log in logs {
-      if game.tested.has(log.id) { expect_true_marks(shown, game, at) }
-    }
-
-    if game.driver.underfoot(logs) is some(at) and pile.held(game.drive.river, logs)[at] {
-      for other, presses in pile.load(logs, at) {
-        tile = shown.get(logs[other].cell(0)) else continue
-        expect tile.style.underline == (presses and other != at)
-      }
-    }
-
-    game.hop(rng.choice(ways_to_wood(edit session, edit game)) else break)
-  }
-}
-
 test "the gauges show the score, the rising water and the way to the jam" {
   var game = game_in(two_rocks, 0, 14), session = ui.Session.new((80, 24))
   wait(edit game, 150)
@@ -163,13 +77,6 @@ test "Safe shows just the hops that land, and each way has an arrow key and a le
   expect game.driver.spot == hopped.driver.spot
 }
 
-test "a tested log doesn't bear on one that's only drifting by below it" {
-  picture = with_run_out("#============#\n#..AAAAA.....#\n#...*.BBB....#")
-  var game = game_in(picture, 5, 1), session = ui.Session.new((80, 24))
-  session.send_keys("t")
-  expect render(edit session, edit game).text().contains(" 0▼▼@/═══)")
-}
-
 test "the tally and the score tell timber that's delivered from what's lost or left" {
   var game = game_in(two_rocks, 0, 0), session = ui.Session.new((80, 24))
   while not game.is_over() { game.tick() }
@@ -181,40 +88,6 @@ test "the tally and the score tell timber that's delivered from what's lost or l
   expect text.contains("Left on the river       250 board feet")
   expect wording.parting_score(App { river_number: 1, game, is_paused: false })
     == "River 1: you delivered 180 of 860 board feet."
-}
-
-test "a tested log shows where it bears, even if that's only at its left end" {
-  picture = with_run_out("#============#\n#.BBB........#\n#AAAA........#\n##...........#")
-  var game = game_in(picture, 4, 2), session = ui.Session.new((80, 24))
-  session.send_keys("t")
-  expect render(edit session, edit game).text().contains("▼▼ 1══@/")
-}
-
-test "a log that was tested earlier still lights up when it presses on the next one" {
-  var game = game_in(two_rocks, 4, 5), session = ui.Session.new((80, 24))
-  session.send_keys("tjt")
-  shown = tiles_on(render(edit session, edit game), Cell { x: 4, y: 6 })
-  expect shown.get(Cell { x: 6, y: 5 }) is some(tile) and tile.style.underline
-}
-
-test "with no tests left, t shows nothing new, but still lights up for a log that was tested" {
-  var game = game_in(two_rocks, 3, 3, :ice_jams)
-  var session = ui.Session.new((80, 24))
-  session.send_keys("tktjjjltjt")
-  frame = render(edit session, edit game)
-  expect frame.text().contains("No tests left. Read the pile.")
-  for cell, tile in tiles_on(frame, Cell { x: 4, y: 6 }) {
-    expect not tile.style.underline
-    if game.drive.afloat[0].covers(cell) {
-      expect not tile.has_number() and not tile.text.contains("▼")
-    }
-  }
-
-  session.send_keys("kht")
-  again = render(edit session, edit game)
-  expect again.text().contains("It creaks under 1 log,")
-  shown = tiles_on(again, Cell { x: 3, y: 5 })
-  expect shown.get(Cell { x: 4, y: 2 }) is some(tile) and tile.style.underline
 }
 
 test "a round's panel waits for Enter, and the next round starts afresh" {
@@ -323,25 +196,11 @@ test "both sets of instructions show every line whole, from 60 by 20 up" {
   for line in wording.instructions(app).lines() { expect text.contains(line) }
 }
 
-// The given round of river 7's ice jams, counting from 1.
-fn in_round(number: Int) -> App {
-  var app = App.new(7, :ice_jams)
-  app.resume()
-  for _ in 1..number { app.start_next_round() }
-  app
-}
-
 // Whether every log is downstream of the last rock or bar.
 fn is_past_the_rocks(game: Game) -> Bool {
   last = game.drive.river.rows.find_last_where(row => row.cells.any(cell => cell is :rock | :sand))
     else panic("a river has a rock or a bar")
   game.drive.afloat.all(log => log.y > last)
-}
-
-fn shows_timber(text: Str, delivered: Str, lost: Str, left: Str = "0") -> Bool {
-  text.contains("Delivered {delivered} board feet")
-    and text.contains("Lost to floods {lost} board feet")
-    and text.contains("Left on the river {left} board feet")
 }
 
 test "f finishes a cleared round at once, and holding it down skips no panel" {
@@ -595,23 +454,4 @@ test "the news of a stuck peavey goes with the countdown" {
 
   free = text_after(edit session, edit app, "", ticks: 4)
   expect not free.contains("stuck") and free.contains("JAM of 6 logs here")
-}
-
-test "a tested log loses its number when it's freed, even if it's caught a row later" {
-  var app = App.new(129, :ice_jams), session = ui.Session.new((80, 24))
-  app.resume()
-  for _ in 0..3 { app.start_next_round() }
-  _ = text_after(edit session, edit app, "jjjjjjlllkl hjhhh", ticks: 50)
-  expect squeezed(text_after(edit session, edit app, "lllkklllkkkt")).contains("Tests left 2")
-  [id] = app.game.tested else panic("one log was tested")
-
-  _ = text_after(edit session, edit app, "jjjhjj kkhh", ticks: 65)
-  shown = tiles_on(render_app(edit session, edit app), app.game.driver.spot.cell)
-  expect not shown.any((_, tile) => tile.has_number())
-
-  drive = copy app.game.drive
-  caught = drive.afloat.first_where(log => log.id == id) else panic("it's still afloat")
-  hops = bot.route(drive.river, drive.afloat, app.game.driver, cell => caught.covers(cell))
-  for hop in (hops else panic("it's within reach")) { app.game.hop(hop) }
-  expect squeezed(text_after(edit session, edit app, "t")).contains("Tests left 1")
 }

@@ -61,3 +61,17 @@ pub fn ways_to_wood(edit session: ui.Session, edit game: Game) -> List<Direction
     })
   )
 }
+
+// The given round of river 7's ice jams, counting from 1.
+pub fn in_round(number: Int) -> App {
+  var app = App.new(7, :ice_jams)
+  app.resume()
+  for _ in 1..number { app.start_next_round() }
+  app
+}
+
+pub fn shows_timber(text: Str, delivered: Str, lost: Str, left: Str = "0") -> Bool {
+  text.contains("Delivered {delivered} board feet")
+    and text.contains("Lost to floods {lost} board feet")
+    and text.contains("Left on the river {left} board feet")
+}

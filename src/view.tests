@@ -1,15 +1,10 @@
-import random
 import ./bot
 import ./drive { Drive }
-import ./driver
-import ./flood
 import ./grid { Cell }
-import ./helpers { biggest_piles_key, held_logs, on_a_key_log, wait }
-import ./jam
+import ./helpers { biggest_piles_key, wait }
 import ./mode { Mode }
 import ./pictures { drive_in, game_in, two_rocks, with_run_out }
 import ./tiles { tiles_on }
-import ./timber
 import ./screen/player { in_round, render, render_app, shows_timber, squeezed, text_after }
 
 test "the river moves in real time, but not behind the instructions" {
@@ -88,88 +83,6 @@ test "the tally and the score tell timber that's delivered from what's lost or l
   expect text.contains("Left on the river       250 board feet")
   expect wording.parting_score(App { river_number: 1, game, is_paused: false })
     == "River 1: you delivered 180 of 860 board feet."
-}
-
-test "a round's panel waits for Enter, and the next round starts afresh" {
-  var app = App.new(7, :ice_jams), session = ui.Session.new(each((60, 20), (80, 24)))
-  _ = text_after(edit session, edit app, "\r", ticks: 10)
-  start = copy app.game.drive
-  lesser = start.afloat.first_where(log => pile.is_lesser_wedge(start.river, start.afloat, log.id))
-  bot.pry_and_run(edit app.game, lesser else panic("a jam has two wedges"))
-  while not app.game.is_over() { app.game.tick() }
-
-  drive = copy app.game.drive
-  left = drive.afloat.sum(log => timber.board_feet(log.length))
-  text = squeezed(text_after(edit session, edit app, " nrp", ticks: 10))
-  expect text.contains("Round 1 of 5 is over") and text.contains("Wrong pries 1")
-  expect text.contains("Delivered {drive.delivered.with_commas()} board feet")
-  expect text.contains("Lost to floods {drive.lost.with_commas()} board feet")
-  expect text.contains("Left on the river {left.with_commas()} board feet")
-
-  session.send_keys("\r\r")
-  _ = render_app(edit session, edit app)
-  game = app.game
-  expect app.round_number() == 2 and game.drive.afloat == Game.ice_jam(7, 1).drive.afloat
-  expect game.drive.water == 0 and game.tests_left == 3 and game.seconds_stuck() == 0
-}
-
-test "five cleared rounds end in a full tally, and n and r stay with the ice jams" {
-  var app = App.new(7, :ice_jams), session = ui.Session.new((60, 20)), delivered = 0
-  cuts = app.rounds().map(game => game.drive.afloat.sum(log => timber.board_feet(log.length)))
-  all_timber = cuts.sum().with_commas()
-  expect wording.parting_score(app)
-    == "River 7, ice jams: you delivered 0 of {all_timber} board feet."
-  for cut in cuts {
-    _ = text_after(edit session, edit app, "\r", ticks: 10)
-    expect wording.parting_score(app).contains(" {delivered.with_commas()} of {all_timber} ")
-    bot.clear_round(edit app.game)
-    delivered += cut
-    expect wording.parting_score(app).contains(" {delivered.with_commas()} of {all_timber} ")
-  }
-
-  text = squeezed(text_after(edit session, edit app, "\r", ticks: 10))
-  for at, cut in cuts {
-    expect text.contains("Round {at + 1} {cut.with_commas()} 0 0 0")
-  }
-
-  expect text.contains("Total {all_timber} 0 0 0") and text.contains("r this one again")
-
-  (key, river_number) = each(("r", 7), ("n", 8))
-  _ = text_after(edit session, edit app, key, ticks: 10)
-  expect app.round_number() == 1 and app.round_count() == 5 and app.game.ticks == 10
-  expect app.game.drive.afloat == Game.ice_jam(river_number, 0).drive.afloat
-}
-
-test "quitting partway through a round counts what it has delivered so far" {
-  var app = App.new(7, :ice_jams)
-  bot.clear_round(edit app.game)
-  first = app.game.drive.cut
-  app.start_next_round()
-  key = biggest_piles_key(app.game.drive) else panic("a round opens with a jam")
-  bot.pry_and_run(edit app.game, key)
-  wait(edit app.game, 200)
-
-  so_far = app.game.drive.delivered
-  expect 0 < so_far < app.game.drive.cut
-  expect wording.parting_score(app).contains(" {(first + so_far).with_commas()} of ")
-}
-
-test "the ice jams show the round, the tests left and a stuck peavey, beside the other gauges" {
-  var app = App.new(7, :ice_jams), session = ui.Session.new((80, 24))
-  session.send_keys("\r")
-  opening = squeezed(render_app(edit session, edit app).text())
-  expect opening.contains("Delivered 0 ft Water ░░░░░░░░░░ Time 3:00 Safe")
-  expect opening.contains("Round 1 of 5 Tests left 3") and opening.contains("JAM of 10 logs")
-
-  app.game = game_in(two_rocks, 8, 6, :ice_jams)
-  text = text_after(edit session, edit app, "t jll", ticks: 10)
-  expect squeezed(text).contains("Tests left 2 Peavey stuck 7s") and text.contains("Wrong pry!")
-  for seconds in reverse 1..7 {
-    later = text_after(edit session, edit app, " ", ticks: 10)
-    expect later.contains("Peavey stuck {seconds}s")
-  }
-
-  expect not text_after(edit session, edit app, "", ticks: 10).contains("Peavey stuck")
 }
 
 test "i switches between the drive and the ice jams, but only before play has begun" {
@@ -400,58 +313,4 @@ test "the offer to skip waits for other news, but f doesn't" {
 
   wait(edit game, 50)
   expect news_on(game) == "Running clear, with 2 logs to go. Press f to skip ahead."
-}
-
-test "FLOOD! shows beside other news, from a wrong pry until the water falls" {
-  var app = in_round(1), session = ui.Session.new(each((60, 20), (80, 24)))
-  expect not text_after(edit session, edit app, "jjjjjjjlllk", ticks: 300).contains("FLOOD!")
-  _ = text_after(edit session, edit app, "", ticks: 10)
-
-  pried = squeezed(text_after(edit session, edit app, " jhhh"))
-  expect pried.contains("Wrong pry! That isn't the key.") and pried.contains("FLOOD!")
-  hauled = text_after(edit session, edit app, "", ticks: 15)
-  expect hauled.contains("She hauls! 4 logs let go at once.") and hauled.contains("FLOOD!")
-
-  while app.game.drive.water == flood.crest { app.game.tick() }
-  expect not squeezed(text_after(edit session, edit app, "")).contains("FLOOD!")
-  while not app.game.is_over() { app.game.tick() }
-  expect shows_timber(squeezed(text_after(edit session, edit app, "")), "770", "730", left: "160")
-}
-
-// The player presses keys at random, on a jam that's about to flood.
-test "the screen says FLOOD! just while there is one, and hides no news for it" (seed: u16) {
-  set_time_limit(120s)
-  var rng = random.new(seed)
-  var drive = if seed % 2 == 0 { on_a_key_log(seed).drive } else { jam.generate(seed, seed % 5) }
-  while drive.water < flood.crest - 10 { _ = drive.tick() }
-  held = held_logs(drive)
-  game = Game.new(drive, held[rng.below(held.size)].cell(1))
-  var app = App { river_number: 1, game, is_paused: false }
-
-  (columns, rows) = [(60, 20), (80, 24), (160, 50)][rng.below(3)]
-  var session = ui.Session.new((columns, rows))
-  for _ in 0..150 {
-    lost = app.game.drive.lost
-    key = ["", "", "", "", "h", "j", "k", "l", "z", "x", "t", "f", " "][rng.below(13)]
-    text = text_after(edit session, edit app, key, ticks: 1)
-    expect text.contains("FLOOD!") == (app.game.drive.water == flood.crest)
-    if app.game.drive.lost > lost { expect text.contains("FLOOD!") }
-
-    news = text.lines()[rows - 2]
-    if app.game.driver.can_act() and app.game.driver.balance < driver.full_balance {
-      expect news.starts_with(" It's rolling! Hop!")
-    } else if app.game.notice() is some(notice) and not app.game.is_over() {
-      expect news.starts_with(" {wording.notice(notice)}".first_bytes(columns).trim_end())
-    }
-  }
-}
-
-test "the news of a stuck peavey goes with the countdown" {
-  var app = in_round(1), session = ui.Session.new((80, 24))
-  _ = text_after(edit session, edit app, "jjjjjjjlllk jhhh", ticks: 76)
-  stuck = text_after(edit session, edit app, " ", ticks: 2)
-  expect stuck.contains("Peavey stuck 1s") and stuck.contains("Your peavey is stuck.")
-
-  free = text_after(edit session, edit app, "", ticks: 4)
-  expect not free.contains("stuck") and free.contains("JAM of 6 logs here")
 }

@@ -75,3 +75,12 @@ pub fn shows_timber(text: Str, delivered: Str, lost: Str, left: Str = "0") -> Bo
     and text.contains("Lost to floods {lost} board feet")
     and text.contains("Left on the river {left} board feet")
 }
+
+// The ids of the logs that are lit up on an 80 by 24 screen.
+pub fn lit_on(take game: Game) -> List<Int> {
+  var session = ui.Session.new((80, 24))
+  shown = tiles_on(render(edit session, edit game), game.driver.spot.cell)
+  game.drive.afloat
+    .filter(log => shown.any((cell, tile) => log.covers(cell) and tile.style.underline))
+    .map(log => log.id)
+}

@@ -40,6 +40,18 @@ test "it says so if there's no terminal" {
   expect main() == 1 and Log.lines.any(line => line.contains("can't use the terminal"))
 }
 
+test "a river that's out of range, or isn't a number, is refused" {
+  (river, problem) = each(
+    ("-1", "must be from 0 to 4294967295"),
+    ("4294967296", "must be from 0 to 4294967295"),
+    ("abc", "has to be an integer"),
+  )
+
+  Env.arguments = ["--river", river]
+  expect main() == 2 and Stdout.out.is_empty()
+  expect Log.lines == ["logdrive: --river {problem} (see --help)"]
+}
+
 test "quitting the drive prints what it always has" {
   run_as_written()
   Env.arguments = ["--river", "2"]

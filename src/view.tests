@@ -4,7 +4,9 @@ import ./grid { Cell }
 import ./helpers { wait }
 import ./mode { Mode }
 import ./pictures { drive_in, game_in, two_rocks, with_run_out }
-import ./screen/player { render, render_app, squeezed, text_after }
+import ./screen/player {
+  in_round, news_row, render, render_app, shows_timber, squeezed, text_after,
+}
 
 test "the river moves in real time, but not behind the instructions" {
   var app = App.new(1), session = ui.Session.new((80, 24))
@@ -17,6 +19,20 @@ test "the river moves in real time, but not behind the instructions" {
   spot = app.game.driver.spot
   _ = text_after(edit session, edit app, "ph", ticks: 10)
   expect app.game.ticks == 10 and app.game.driver.spot == spot
+}
+
+test "? and Esc pause too, and Space goes back to play without prying" {
+  var app = in_round(1), session = ui.Session.new((80, 24))
+  session.send_keys("jjjjjjjlllk")
+  session.send_event(:key(each(Key.char('?'), Key.escape), :plain))
+  paused = text_after(edit session, edit app, "", ticks: 20)
+  expect paused.contains("Read the pile.") and paused.contains("Enter go on")
+  expect paused.contains("Time 3:00") and app.game.ticks == 0
+
+  text = text_after(edit session, edit app, " ", ticks: 10)
+  expect text.contains("Time 2:59") and not text.contains("Enter go on")
+  expect text.lines()[news_row].trim() == "JAM of 10 logs here" and not text.contains("stuck")
+  expect app.game.drive.afloat.all(log => log.motion is :floating)
 }
 
 test "a drive ends in a tally, and n starts the next river" {
@@ -39,6 +55,18 @@ test "z and x shove, and Space pries" {
   expect render(edit session, edit game).text().contains("Run for the bank!")
 }
 
+test "on the bank, t and Space ask for a log, z finds none, and no test is spent" {
+  (key, news) = each(
+    ("t", "Get onto a log first."),
+    (" ", "Get onto a log first."),
+    ("z", "There's no log within your pole's reach on that side."),
+  )
+
+  var app = in_round(1), session = ui.Session.new((80, 24))
+  text = text_after(edit session, edit app, key)
+  expect text.lines()[news_row].trim() == news and text.contains("Tests left 3")
+}
+
 test "the gauges show the score, the rising water and the way to the jam" {
   var game = game_in(two_rocks, 0, 14), session = ui.Session.new((80, 24))
   wait(edit game, 150)
@@ -49,6 +77,14 @@ test "the gauges show the score, the rising water and the way to the jam" {
 
   wait(edit game, 350)
   expect render(edit session, edit game).text().contains("rows upstream ↑   FLOOD!")
+}
+
+test "the logs that a flood leaves stranded are snags on the map, and no jam" {
+  var app = in_round(1), session = ui.Session.new((80, 24))
+  wait(edit app.game, 760)
+  text = text_after(edit session, edit app, "")
+  expect text.lines()[news_row].trim() == "A log is aground here"
+  expect text.count("snag") == 2 and not text.contains("JAM!")
 }
 
 test "Safe shows just the hops that land, and each way has an arrow key and a letter" {
@@ -82,6 +118,19 @@ test "the tally and the score tell timber that's delivered from what's lost or l
   expect text.contains("Left on the river       250 board feet")
   expect wording.parting_score(App { river_number: 1, game, is_paused: false })
     == "River 1: you delivered 180 of 860 board feet."
+}
+
+test "the last river, left alone, is a thin year, and the next is river 0" {
+  var app = App.new(4_294_967_295), session = ui.Session.new((80, 24))
+  _ = text_after(edit session, edit app, "\r")
+  wait(edit app.game, 8 * 60 * ticks_per_second)
+  tally = squeezed(text_after(edit session, edit app, ""))
+  expect shows_timber(tally, "1,180", "12,170", left: "770") and tally.contains("Dunkings 0")
+  expect tally.contains("A thin year. The boss has little to say to you.")
+
+  _ = text_after(edit session, edit app, "nq")
+  expect session.has_quit()
+  expect wording.parting_score(app) == "River 0: you delivered 0 of 14,120 board feet."
 }
 
 test "i switches between the drive and the ice jams, but only before play has begun" {

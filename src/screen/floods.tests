@@ -5,10 +5,24 @@ import ../app { App }
 import ../driver
 import ../flood
 import ../game { Game }
-import ../helpers { held_logs, on_a_key_log }
+import ../helpers { held_logs, on_a_key_log, wait }
 import ../jam
 import ../wording
-import ./player { in_round, shows_timber, squeezed, text_after }
+import ./player { in_round, news_row, shows_timber, squeezed, text_after }
+
+test "FLOOD! shows once: on the news line, or below it when other news is there" {
+  var app = in_round(1), session = ui.Session.new((80, 24))
+  wait(edit app.game, 605)
+  alone = text_after(edit session, edit app, "")
+  expect alone.lines()[news_row].trim() == "JAM of 4 logs here   FLOOD! It's taking your logs."
+  expect alone.lines()[news_row + 1].trim()
+    == "Arrows hop   z x shove   t test strain   Space pry   p pause, help   q quit"
+
+  beside = text_after(edit session, edit app, "f")
+  expect beside.lines()[news_row].trim() == "There's still work to do."
+  expect beside.lines()[news_row + 1].starts_with(" FLOOD! ")
+  expect alone.count("FLOOD!") == 1 and beside.count("FLOOD!") == 1
+}
 
 test "FLOOD! shows beside other news, from a wrong pry until the water falls" {
   var app = in_round(1), session = ui.Session.new(each((60, 20), (80, 24)))

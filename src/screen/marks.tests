@@ -9,7 +9,9 @@ import ../helpers { on_a_key_log }
 import ../pictures { game_in, letters, two_rocks, with_run_out }
 import ../pile
 import ../tiles { Tile, tiles_on }
-import ./player { render, render_app, screen_sizes, squeezed, text_after, ways_to_wood }
+import ./player {
+  in_round, lit_on, news_row, render, render_app, screen_sizes, squeezed, text_after, ways_to_wood,
+}
 
 // A tested log has its strain on one cell, and a ▼ on every other that bears. The number hides a ▼
 // or the ground only if there's no plain cell for it.
@@ -116,6 +118,25 @@ test "a log that was tested earlier still lights up when it presses on the next 
   session.send_keys("tjt")
   shown = tiles_on(render(edit session, edit game), Cell { x: 4, y: 6 })
   expect shown.get(Cell { x: 6, y: 5 }) is some(tile) and tile.style.underline
+}
+
+test "other news puts out a test's lights, though f's doesn't, and the number stays" {
+  var app = in_round(1), session = ui.Session.new((80, 24))
+  groan = "It's wedged, and groans under 4 logs. Another bears more."
+  steps: [(Str, Str, Int)] = [
+    ("jjjjjjjlllkt", groan, 4),
+    ("f", "There's still work to do.", 4),
+    ("z", "There's too much weight on it for a pole.", 0),
+    ("t", groan, 4),
+  ]
+
+  for (keys, news, lit) in steps {
+    text = text_after(edit session, edit app, keys)
+    expect text.lines()[news_row].trim() == news and text.contains("Tests left 2")
+    expect lit_on(app.game).size == lit
+    shown = tiles_on(render_app(edit session, edit app), app.game.driver.spot.cell)
+    expect shown.values().filter_map(tile => tile.text.trim().to_int()) == [4]
+  }
 }
 
 test "with no tests left, t shows nothing new, but still lights up for a log that was tested" {

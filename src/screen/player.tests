@@ -18,6 +18,9 @@ pub const screen_sizes: [(Int, Int)] = [
   (160, 50),
 ]
 
+// On an 80 by 24 screen.
+pub const news_row = 22
+
 pub fn render_app(
   edit session: ui.Session,
   edit app: App,

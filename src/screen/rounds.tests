@@ -8,7 +8,7 @@ import ../pictures { game_in, two_rocks }
 import ../pile
 import ../timber { board_feet }
 import ../wording
-import ./player { in_round, render_app, squeezed, text_after }
+import ./player { in_round, news_row, render_app, squeezed, text_after }
 
 test "the ice jams show the round, the tests left and a stuck peavey, beside the other gauges" {
   var app = App.new(7, :ice_jams), session = ui.Session.new((80, 24))
@@ -36,6 +36,16 @@ test "the news of a stuck peavey goes with the countdown" {
 
   free = text_after(edit session, edit app, "", ticks: 4)
   expect not free.contains("stuck") and free.contains("JAM of 6 logs here")
+}
+
+test "news that comes after a stuck peavey's outlasts the countdown" {
+  var app = in_round(1), session = ui.Session.new((80, 24))
+  _ = text_after(edit session, edit app, "jjjjjjjlllk jhhh", ticks: 75)
+  free = text_after(edit session, edit app, " f", ticks: 10)
+  expect not free.contains("stuck") and free.lines()[news_row].trim() == "There's still work to do."
+
+  later = text_after(edit session, edit app, "", ticks: 45)
+  expect later.lines()[news_row].trim() == "JAM of 6 logs here"
 }
 
 test "a round's panel waits for Enter, and the next round starts afresh" {

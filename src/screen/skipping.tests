@@ -11,10 +11,7 @@ import ../pictures { game_in, two_rocks, with_run_out }
 import ../pile
 import ../tiles { tiles_on }
 import ../wording
-import ./player { in_round, lit_on, render, shows_timber, squeezed, text_after }
-
-// On an 80 by 24 screen.
-const news_row = 22
+import ./player { in_round, lit_on, news_row, render, shows_timber, squeezed, text_after }
 
 fn news_on(take game: Game) -> Text {
   var session = ui.Session.new((80, 24))

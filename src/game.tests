@@ -2,7 +2,7 @@ import random
 import ./app { App }
 import ./current
 import ./helpers { held_logs, running_letters, wait }
-import ./pictures { game_in, letters, two_rocks, with_run_out }
+import ./pictures { game_in, letters, logs_in, river_in, two_rocks, with_run_out }
 import ./river { River }
 import ./timber { Timber }
 import ./wording
@@ -321,6 +321,19 @@ test "a round has three tests, and a loose log or one that's been tested is free
   expect game.notice() == :gave
 }
 
+test "a log that's tested just as its run ends keeps its mark through a shove" {
+  picture = with_run_out("#============#\n#...BBB......#\n#..AAAAA.....#\n#...*........#")
+  var logs = logs_in(picture)
+  logs[1].motion = :running(15)
+  drive = Drive.new(river_in(picture), logs, [], random.new(1))
+  var game = Game.new(drive, logs[1].cell(0))
+  game.test_strain()
+  game.shove(:right)
+  expect game.place() == (5, 1) and game.tested == [1]
+  game.tick()
+  expect game.tested == [1]
+}
+
 test "a tested log that's shoved off its rock and straight back costs another test" {
   var game =
     game_in(with_run_out("#============#\n#..AAA.......#\n#..*.........#"), 4, 1, :ice_jams)
@@ -591,4 +604,26 @@ test "a refusal to skip lasts as long as other news, and gives way to the next" 
   game.skip_ahead()
   game.pry()
   expect game.notice() == :gave
+}
+
+test "a skip takes back a refusal, and the news that it covered has the rest of its time" {
+  picture = """
+    #============#
+    #AAA..BBBBBB.#
+    ##...........#
+    #............#
+    #.......*....#
+    """
+  var game = game_in(with_run_out(picture), 2, 1)
+  game.test_strain()
+  for _ in 0..each(1, 3) { game.skip_ahead() }
+  game.shove(:right)
+  expect game.notice() == :work_to_do
+
+  game.skip_ahead()
+  expect game.ticks > 0 and game.notice() == :tested(0, :wedged(0))
+  wait(edit game, 49 - game.ticks)
+  expect game.notice() == :tested(0, :wedged(0))
+  game.tick()
+  expect game.notice() is none
 }

@@ -4,6 +4,7 @@ import ./drive { Drive, has_id }
 import ./driver { Driver, Glimpse, has_wood_ahead }
 import ./grid { Cell, Direction, Side }
 import ./jam
+import ./news { News, Notice, notice_ticks }
 import ./pile
 
 pub const ticks_per_second = 10
@@ -22,26 +23,8 @@ const tests_per_round = 3
 // How long a wrong pry leaves the peavey stuck.
 const stuck_ticks = 8 * ticks_per_second
 
-const notice_ticks = 50
-
-// What has just happened, for the view to put into words.
-pub type Notice =
-  | missed
-  | thrown
-  | no_log_underfoot
-  | no_log_at_pole
-  | no_room
-  | too_heavy
-  | already_free
-  | pinned
-  | gave
-  | wrong_pry
-  | peavey_stuck
-  | freed_one
-  | hauled(logs: Int)
-  | tested(id: Int, pile.Reading)
-  | no_tests_left
-  | work_to_do
+// The held log that was just tested, whose load is lit up until a tick.
+data Light { id: Int, until: Int }
 
 pub type Game {
   pub readonly drive: Drive,
@@ -56,11 +39,8 @@ pub type Game {
   pub readonly wrong_pries: Int = 0,
   // The tick from which the peavey is free.
   stuck_until: Int = 0,
-  // The latest notice, and the tick when it was given.
-  told: (Notice, Int)? = none,
-  // The tick when skipping was refused, if there's been no notice since. It's kept apart from
-  // `told`, so that it doesn't put out a test's lights.
-  refused_at: Int? = none,
+  news: News = News.new(),
+  light: Light? = none,
 }
   // A driver who's on a log is on one that's afloat, and is where its wood is.
   claim @driver.spot.is_among(@drive.afloat)
@@ -220,28 +200,28 @@ pub fn a_late_hop_is_dry(take game: Game, direction: Direction, events: [Meanwhi
   game.driver.can_act() == was_dry
 }
 
+// A test's lights go on with its news, and out with any other, except a refusal to skip.
 fn Game.tell(edit self, notice: Notice) {
-  @told = (notice, @ticks)
-  @refused_at = none
+  @news.add(notice, @ticks)
+  @light = match notice {
+    :tested(id, reading) if reading is not :loose => Light { id, until: @ticks + notice_ticks }
+    :work_to_do => @light
+    else => none
+  }
 }
-
-fn Game.is_recent(self, tick: Int) -> Bool { @ticks - tick < notice_ticks }
 
 pub fn Game.notice(self) -> Notice? {
   // Both of these say that the peavey is stuck, so they show only while its countdown does.
   claim if result is some(:peavey_stuck | :wrong_pry) { @seconds_stuck() > 0 }
 
-  if @refused_at is some(tick) and @is_recent(tick) { return :work_to_do }
-  (notice, told_at) = try @told
-  if (notice is :peavey_stuck | :wrong_pry) and @seconds_stuck() == 0 { return none }
-  if @is_recent(told_at) { notice } else { none }
+  notice = try @news.at(@ticks)
+  if (notice is :peavey_stuck | :wrong_pry) and @seconds_stuck() == 0 { none } else { notice }
 }
 
 // The id of the held log that was just tested, whose load is lit up.
 pub fn Game.just_tested(self) -> Int? {
-  (notice, told_at) = try @told
-  :tested(id, reading) = notice else return none
-  if @is_recent(told_at) and reading is not :loose { id } else { none }
+  light = try @light
+  if @ticks < light.until { light.id } else { none }
 }
 
 // This is 0 if the peavey is free.
@@ -251,8 +231,7 @@ pub fn Game.seconds_stuck(self) -> Int { max(@stuck_until - @ticks, 0).ceil_div(
 pub fn Game.pry(edit self) {
   // A stuck peavey does nothing but say so.
   claim if old @stuck_until > @ticks {
-    @notice() == :peavey_stuck
-      and identical(self, Game { ..old self, told: @told, refused_at: none })
+    @notice() == :peavey_stuck and identical(self, Game { ..old self, news: @news, light: none })
   }
 
   // Prying a key log is never wrong. With a free peavey it works, whatever has been spent.
@@ -296,7 +275,8 @@ pub fn Game.skip_ahead(edit self) {
   claim @wrong_pries == old @wrong_pries and @tests_left == old @tests_left
 
   // Wherever the driver is, a clear river goes on, with the clock, until a log is held or play is
-  // over. No flood comes unseen. With any other river, only the news changes.
+  // over. No flood comes unseen. With any other river, only the news changes, and the refusal just
+  // covers what was there.
   claim if (old self).is_over() {
     identical(self, old self)
   } else if (old @drive).is_clear() {
@@ -305,16 +285,16 @@ pub fn Game.skip_ahead(edit self) {
       and @drive.lost == old @drive.lost
       and @driver.balance == driver.full_balance
   } else {
-    @notice() == :work_to_do and identical(self, Game { ..old self, refused_at: @refused_at })
+    @notice() == :work_to_do
+      and identical(self, Game { ..old self, news: @news })
+      and @news.without(:work_to_do).latest == (old @news).without(:work_to_do).latest
   }
 
   if @is_over() { return }
-  if not @drive.is_clear() {
-    @refused_at = @ticks
-    return
-  }
+  if not @drive.is_clear() { return @tell(:work_to_do) }
 
-  @refused_at = none
+  // An earlier refusal is no longer true.
+  @news = @news.without(:work_to_do)
   @driver.glimpse(@drive.afloat, @ticks_shown)
 
   // The player can't hop meanwhile, so no log may throw the driver.

@@ -1,7 +1,8 @@
 // What the game says. Each line fits in 80 columns.
 import ./app { App }
-import ./game { Game, Notice }
+import ./game { Game }
 import ./mode { Mode }
+import ./news { Notice }
 import ./pile { Reading }
 import ./score { Score }
 

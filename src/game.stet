@@ -137,9 +137,7 @@ fn Game.advance(edit self) {
     @tell(if released > 1 { :hauled(released) } else { :freed_one })
   }
 
-  // A log can let go and be caught within one tick, but it doesn't stop running until the next.
-  @tested.retain(id => not @drive.afloat.any(log => log.id == id and log.is_running()))
-  @forget_freed_logs()
+  @forget_freed_logs(is_after_tick: true)
   was_dry = @driver.can_act()
   @driver.tick(@drive.river, @drive.afloat)
   if was_dry and not @driver.can_act() { @tell(:thrown) }
@@ -312,7 +310,7 @@ pub fn Game.shove(edit self, side: Side) {
   match @drive.shove(at, side) {
     :moved => {
       @driver.ride(@drive.river, @drive.afloat)
-      @forget_freed_logs()
+      @forget_freed_logs(is_after_tick: false)
     }
     :blocked => @tell(:no_room)
     :under_strain => @tell(:too_heavy)
@@ -355,10 +353,15 @@ pub fn Game.test_strain(edit self) {
   @tell(:tested(id, reading))
 }
 
-fn Game.forget_freed_logs(edit self) {
+// Drops the test of each log that has been freed. Within one tick, a log can let go and be caught
+// again, but it doesn't stop running until the next. A shove sets nothing running, so then a held
+// log that's still running was tested after it was caught.
+fn Game.forget_freed_logs(edit self, is_after_tick: Bool) {
   if @tested.is_empty() { return }
   is_held = pile.held(@drive.river, @drive.afloat)
   @tested = @tested.filter(id => {
-    @drive.afloat.find_where(log => log.id == id) is some(at) and is_held[at]
+    at = @drive.afloat.find_where(log => log.id == id) else return false
+    has_just_let_go = is_after_tick and @drive.afloat[at].is_running()
+    is_held[at] and not has_just_let_go
   })
 }

@@ -92,4 +92,5 @@ Finding the piles and their keys is proved never to crash or hang. The rest of t
 | current, flood, drive | How logs move, how the water rises, and the whole drive |
 | mode, jam | The two ways to play, and the jam that opens a round |
 | driver, game, news, score, app | The player, one drive or round, what has just happened in it, what it comes to, and a sitting |
+| late_hop | The proof that a late hop is dry |
 | paint, scene, gauges, wording, view, main | The screen and the keys |

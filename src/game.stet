@@ -7,6 +7,8 @@ import ./jam
 import ./news { News, Notice, notice_ticks }
 import ./pile
 
+part late_hop
+
 pub const ticks_per_second = 10
 
 // The drive has been under way for this long when the player joins it.
@@ -164,38 +166,6 @@ pub fn Game.hop(edit self, direction: Direction) {
   }
 
   if @driver.hop(@drive.river, @drive.afloat, direction) is :dunked { @tell(:missed) }
-}
-
-// What can happen between seeing wood and hopping at it.
-pub type Meanwhile = tick | shove(Side) | pry | test_strain | skip_ahead
-
-// This is only here for its claim: a player who sees wood, and hops at it up to half a second
-// later, isn't dunked by that hop, whatever else they've done in between.
-pub fn a_late_hop_is_dry(take game: Game, direction: Direction, events: [Meanwhile]) -> Bool {
-  require events.count(event => event is :tick) <= ticks_per_second / 2
-  proved require has_wood_ahead(game.drive.afloat, game.driver.spot.cell, direction)
-  claim result
-
-  spec start = game.ticks_shown
-  for done, event in events {
-    invariant game.ticks_shown <= start + events[..done].count(each => each is :tick)
-
-    // The wood is still on the screen, or in a picture from the tick when it was seen.
-    invariant (game.ticks_shown == start and game.picture().has_wood_ahead(direction))
-      or any seen in game.driver.glimpses { seen.tick == start and seen.has_wood_ahead(direction) }
-
-    match event {
-      :tick => game.tick()
-      :shove(side) => game.shove(side)
-      :pry => game.pry()
-      :test_strain => game.test_strain()
-      :skip_ahead => game.skip_ahead()
-    }
-  }
-
-  was_dry = game.driver.can_act()
-  game.hop(direction)
-  game.driver.can_act() == was_dry
 }
 
 // A test's lights go on with its news, and out with any other, except a refusal to skip.

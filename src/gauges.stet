@@ -11,7 +11,7 @@ import ./wording
 pub const map_columns = 7
 
 const dim = Style { dim: true }
-pub const alarm = Style { color: :numbered(231), background: :numbered(160), bold: true }
+const alarm = Style { color: :numbered(231), background: :numbered(160), bold: true }
 
 table arrow(direction: Direction) -> Str {
   :left  => "←"
@@ -73,24 +73,38 @@ pub fn front(game: Game, found: Pile) -> Int {
   found.members.map(at => game.drive.afloat[at].bottom()).max() else panic("a pile has a log")
 }
 
-// The most urgent thing to say.
-pub fn news(game: Game, piles: [Pile]) -> Run {
+// The news line, and what goes ahead of the keys on the line below it.
+pub data NewsLines { first: Run, below: Run? }
+
+// The most urgent thing to say. A flood is announced along with the nearest pile. Other news can
+// fill its whole line, so then the flood goes below it.
+pub fn news(game: Game, piles: [Pile]) -> NewsLines {
+  is_flooding = game.drive.is_flooding()
+  below: Run? = if is_flooding {
+    Run { text: " {wording.flood_alarm} ", style: alarm }
+  } else {
+    none
+  }
+
   balance = game.driver.balance
   if game.driver.can_act() and balance < full_balance {
-    return Run { text: " It's rolling! Hop! {bar(balance, full_balance, 15)} ", style: alarm }
+    warning = " {wording.rolling} {bar(balance, full_balance, 15)} "
+    return NewsLines { first: Run { text: warning, style: alarm }, below }
   }
 
   if game.notice() is some(notice) {
-    return Run { text: " {wording.notice(notice)}", style: Style { color: :yellow, bold: true } }
+    style = Style { color: :yellow, bold: true }
+    return NewsLines { first: Run { text: " {wording.notice(notice)}", style }, below }
   }
 
   y = game.driver.spot.cell.y
   nearest = piles.min_by(found => (not found.is_jam(), (front(game, found) - y).abs()))
-    else return Run { text: " {wording.all_clear(game)}" }
+    else return NewsLines { first: Run { text: " {wording.all_clear(game)}" }, below }
 
   var text = " {wording.trouble(nearest.members.size, front(game, nearest) - y)} "
-  if game.drive.is_flooding() { text.add("  {wording.flooding} ") }
-  Run { text, style: if nearest.is_jam() { alarm } else { Style { color: :yellow } } }
+  if is_flooding { text.add("  {wording.flooding} ") }
+  style = if nearest.is_jam() { alarm } else { Style { color: :yellow } }
+  NewsLines { first: Run { text, style }, below: none }
 }
 
 table crowd(logs: Int) -> Str {

@@ -100,13 +100,9 @@ fn draw(app: App, palette: ColorSupport) {
   })
 
   news = gauges.news(game, piles)
-  ui.canvas(height: :fixed(1), (edit frame) => frame.put_row(0, 0, [news]))
+  ui.canvas(height: :fixed(1), (edit frame) => frame.put_row(0, 0, [news.first]))
   ui.row(() => {
-    // Other news can fill its whole line, so then a flood is announced below it.
-    if game.drive.is_flooding() and not news.text.contains(wording.flooding) {
-      ui.label(" {wording.flood_alarm} ", style: gauges.alarm)
-    }
-
+    if news.below is some(alarm) { ui.label(alarm.text, style: alarm.style) }
     ui.label(key_line, style: Style { dim: true }, width: :fill)
   })
 }

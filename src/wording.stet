@@ -163,6 +163,8 @@ fn strain(reading: Reading) -> Text {
   }
 }
 
+pub const rolling = "It's rolling! Hop!"
+
 pub const flood_alarm = "FLOOD!"
 pub const flooding = "{flood_alarm} It's taking your logs."
 

@@ -5,13 +5,14 @@ import ./driver { full_balance }
 import ./flood { crest }
 import ./game { Game }
 import ./grid { Direction }
+import ./paint
 import ./pile { Pile }
 import ./wording
 
 pub const map_columns = 7
 
 const dim = Style { dim: true }
-const alarm = Style { color: :numbered(231), background: :numbered(160), bold: true }
+const alarm = Style { color: paint.alarm_text, background: paint.alarm_background, bold: true }
 
 table arrow(direction: Direction) -> Str {
   :left  => "←"
@@ -62,7 +63,7 @@ pub fn round_status(app: App) -> List<Run> {
 
   seconds = app.game.seconds_stuck()
   if seconds > 0 {
-    runs.push(Run { text: " Peavey stuck {seconds}s ", style: alarm })
+    runs.push(Run { text: " {wording.stuck_countdown(seconds)} ", style: alarm })
   }
 
   runs
@@ -119,7 +120,7 @@ pub fn draw_map(edit frame: Frame, game: Game, piles: [Pile]) {
   if frame.rows < 2 { return }
   length = game.drive.river.rows.size
   lines = frame.rows - 1
-  water = Style { color: :numbered(215), background: :numbered(17) }
+  water = Style { color: paint.map_timber, background: paint.map_water }
   for line in 0..lines {
     logs = game.drive.afloat.count(log => log.y * lines / length == line)
     frame.put(1, line, "│{crowd(logs)}│", water)

@@ -1,5 +1,4 @@
-// The river's colors. A terminal with 16 would show many of the 256 alike, so each paint names one
-// of those too.
+// The colors of the river, and of the gauges around it.
 import colors { ColorSupport }
 import extra/tui { Color, Style }
 
@@ -10,7 +9,14 @@ const bright_magenta = Color.numbered(13)
 const bright_cyan = Color.numbered(14)
 const bright_white = Color.numbered(15)
 
-// A mark needs another hue than its background, since some terminals have no bright backgrounds.
+// The gauges' colors stay apart when a terminal with 16 is given the nearest that it has.
+pub const alarm_text = Color.numbered(231)
+pub const alarm_background = Color.numbered(160)
+pub const map_timber = Color.numbered(215)
+pub const map_water = Color.numbered(17)
+
+// Many of the river's would look alike there, so each paint names one of the 16 too. A mark needs
+// another hue than its background, since some terminals have no bright backgrounds.
 pub table Paint | of_256: u8 | of_16: Color {
   water         | 24         | :blue
   deep_water    | 25         | bright_blue

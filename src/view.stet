@@ -17,8 +17,6 @@ pub table hop_keys(direction: Direction) -> [Key; 2] {
   :right => [:right, :char('l')]
 }
 
-const key_line = " Arrows hop   z x shove   t test strain   Space pry   p pause, help   q quit"
-
 // This runs again after every key or timer, so it changes the state only inside a handler.
 pub fn show(edit app: App, palette: ColorSupport) {
   if not app.is_paused and not app.game.is_over() {
@@ -40,8 +38,7 @@ fn is_pause_pressed() -> Bool {
 }
 
 fn instructions(edit app: App) {
-  title = "{wording.mode_title(app.mode())}: river {app.river_number}"
-  ui.dialog("instructions", title, width: :fixed(60), () => {
+  ui.dialog("instructions", wording.instructions_title(app), width: :fixed(60), () => {
     ui.text(wording.instructions(app))
     if not app.has_begun and ui.is_pressed(:char('i')) { app.switch_mode() }
     if ui.is_pressed(:enter) or ui.is_pressed(:char(' ')) or is_pause_pressed() { app.resume() }
@@ -51,7 +48,7 @@ fn instructions(edit app: App) {
 }
 
 fn round_panel(edit app: App) {
-  ui.dialog("round", "{wording.round_title(app)} is over", width: :fixed(56), () => {
+  ui.dialog("round", wording.round_panel_title(app), width: :fixed(56), () => {
     ui.text(wording.round_panel(app.game))
     if ui.is_pressed(:enter) { app.start_next_round() }
     if ui.is_pressed(:char('q')) { ui.quit() }
@@ -60,7 +57,7 @@ fn round_panel(edit app: App) {
 
 // None of its keys is used in play, so one that's still held down can't dismiss it.
 fn tally(edit app: App) {
-  ui.dialog("tally", "The mill's tally: river {app.river_number}", width: :fixed(56), () => {
+  ui.dialog("tally", wording.tally_title(app), width: :fixed(56), () => {
     ui.text(wording.tally(app))
     if ui.is_pressed(:char('n')) { app.start_next_river() }
     if ui.is_pressed(:char('r')) { app.start_again() }
@@ -103,7 +100,7 @@ fn draw(app: App, palette: ColorSupport) {
   ui.canvas(height: :fixed(1), (edit frame) => frame.put_row(0, 0, [news.first]))
   ui.row(() => {
     if news.below is some(alarm) { ui.label(alarm.text, style: alarm.style) }
-    ui.label(key_line, style: Style { dim: true }, width: :fill)
+    ui.label(wording.key_line, style: Style { dim: true }, width: :fill)
   })
 }
 

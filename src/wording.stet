@@ -1,4 +1,5 @@
-// What the game says. Each line fits in 80 columns.
+// What the game says, apart from the labels on the gauges and the map. Each line fits in 80
+// columns.
 import ./app { App }
 import ./game { Game }
 import ./mode { Mode }
@@ -6,10 +7,14 @@ import ./news { Notice }
 import ./pile { Reading }
 import ./score { Score }
 
-pub table mode_title(mode: Mode) -> Str {
+pub const key_line = " Arrows hop   z x shove   t test strain   Space pry   p pause, help   q quit"
+
+table mode_title(mode: Mode) -> Str {
   :drive    => "Spring Log Drive"
   :ice_jams => "Ice Jams"
 }
+
+pub fn instructions_title(app: App) -> Text { "{mode_title(app.mode())}: river {app.river_number}" }
 
 // With their last line, the instructions have to fit in 56 columns and 18 rows, which is all that a
 // dialog has on a 60 by 20 screen.
@@ -91,6 +96,8 @@ fn count_line(title: Str, count: Int) -> Text { "{title.pad_end(20)}{"{count}".p
 
 pub fn round_title(app: App) -> Text { "Round {app.round_number()} of {app.round_count()}" }
 
+pub fn round_panel_title(app: App) -> Text { "{round_title(app)} is over" }
+
 pub fn round_panel(game: Game) -> Text {
   score = Score.of([game])
   timber_lines(score)
@@ -108,6 +115,8 @@ fn round_line(title: Str, score: Score) -> Text {
   feet = [score.delivered, score.lost, score.left()].map(each => each.with_commas().pad_start(8))
   "{title.pad_end(13)}{feet.join("")}{"{score.wrong_pries}".pad_start(13)}\n"
 }
+
+pub fn tally_title(app: App) -> Text { "The mill's tally: river {app.river_number}" }
 
 pub fn tally(app: App) -> Text {
   rounds = app.rounds()
@@ -164,6 +173,8 @@ fn strain(reading: Reading) -> Text {
 }
 
 pub const rolling = "It's rolling! Hop!"
+
+pub fn stuck_countdown(seconds: Int) -> Text { "Peavey stuck {seconds}s" }
 
 pub const flood_alarm = "FLOOD!"
 pub const flooding = "{flood_alarm} It's taking your logs."

@@ -168,7 +168,8 @@ pub fn Drive.tick(edit self, spared: Cell? = none) -> Int {
   claim @follows(old self)
 
   released = @loosen()
-  if @rise() { @wash_away(spared) }
+  @move_water()
+  if @time_flood() { @wash_away(spared) }
   @flow()
   @deliver()
   if @rng.chance(launch_chance) { @launch() }
@@ -317,17 +318,24 @@ fn Drive.let_go(edit self, key: Size, lets_out_water: Bool) -> Int {
   released
 }
 
-// Moves the water's level, and returns whether it's time for the flood to take a log.
-fn Drive.rise(edit self) -> Bool {
-  claim if is_all_adrift(@river, @afloat) { not result }
+// Raises the water while there's a jam, and otherwise lowers it.
+fn Drive.move_water(edit self) {
+  claim if is_all_adrift(@river, @afloat) { not @is_flooding() }
 
-  stacked = pile.piles(@river, @afloat).sum(found => found.members.size - 1)
+  jammed = pile.piles(@river, @afloat).sum(found => found.members.size - 1)
   @water = match @mode {
-    :drive => flood.next_level(@water, stacked)
-    :ice_jams => flood.next_steady_level(@water, stacked, @ticks_in_jam)
+    :drive => flood.next_level(@water, jammed)
+    :ice_jams => flood.next_steady_level(@water, jammed, @ticks_in_jam)
   }
 
-  @ticks_in_jam = if stacked > 0 { @ticks_in_jam + 1 } else { 0 }
+  @ticks_in_jam = if jammed > 0 { @ticks_in_jam + 1 } else { 0 }
+}
+
+// Counts this tick if there's a flood, and returns whether it's time for that to take a log.
+fn Drive.time_flood(edit self) -> Bool {
+  claim if result { @is_flooding() }
+
+  // The count is 1 on a flood's first tick, so it takes a log at once, and none while it's 0.
   @ticks_in_flood = if @is_flooding() { @ticks_in_flood + 1 } else { 0 }
   @ticks_in_flood % washout_ticks == 1
 }

@@ -5,9 +5,9 @@ pub const crest = 1000
 
 pub type Level = Int where 0 <= it <= crest
 
-// The level a tick later. `stacked` is how many logs are caught behind the first in their piles.
-pub fn next_level(level: Level, stacked: Size) -> Level {
-  if stacked == 0 { max(level - 8, 0) } else { min(level + min(2 + stacked / 15, 4), crest) }
+// The level a tick later. `jammed` is how many logs are caught behind the first in their piles.
+pub fn next_level(level: Level, jammed: Size) -> Level {
+  if jammed == 0 { max(level - 8, 0) } else { min(level + min(2 + jammed / 15, 4), crest) }
 }
 
 // An ice jam of any size fills the gauge in this long.
@@ -15,8 +15,8 @@ const ticks_to_fill = 600
 
 // The same in the ice jams, once a jam has stood for `ticks`. The rate isn't a whole number, so
 // each tick adds what has come due.
-pub fn next_steady_level(level: Level, stacked: Size, ticks: Size) -> Level {
-  if stacked == 0 { return next_level(level, 0) }
+pub fn next_steady_level(level: Level, jammed: Size, ticks: Size) -> Level {
+  if jammed == 0 { return next_level(level, 0) }
   due = crest * (ticks + 1) / ticks_to_fill - crest * ticks / ticks_to_fill
   min(level + due, crest)
 }

@@ -138,8 +138,10 @@ pub fn next_place(
   if can_go_ahead and log.balks >= patience { return ahead }
   if not is_lane_clear(river, log, 0) { return slide_off(river, logs, log) }
 
-  is_adrift = not log.is_running() and is_in_slack_water(logs, is_held, log)
-  if is_adrift and can_go_ahead and not meets(river, log, look_ahead, terrain => terrain is :bank) {
+  is_unsteered = not log.is_running() and is_in_slack_water(logs, is_held, log)
+  if is_unsteered
+      and can_go_ahead
+      and not meets(river, log, look_ahead, terrain => terrain is :bank) {
     return ahead
   }
 

@@ -198,8 +198,8 @@ pub fn Drive.shove(edit self, at: Size, side: Side) -> Shove {
 
   if pile.held(@river, @afloat)[at] and pile.strain(@afloat, at) > 0 { return :under_strain }
   shoved = @afloat[at].moved(side.dx, 0)
-  is_clear = current.is_in_open_water(@river, shoved) and current.has_room(@afloat, shoved)
-  if not is_clear { return :blocked }
+  can_move = current.is_in_open_water(@river, shoved) and current.has_room(@afloat, shoved)
+  if not can_move { return :blocked }
 
   @afloat[at] = shoved
 
@@ -282,35 +282,35 @@ fn Drive.loosen(edit self) -> Int {
 }
 
 // Lifts a log off the ground, along with all that it alone was holding. Returns how many go.
-fn Drive.let_go(edit self, key: Size, lets_out_water: Bool) -> Int {
-  require key < @afloat.size
+fn Drive.let_go(edit self, pried: Size, lets_out_water: Bool) -> Int {
+  require pried < @afloat.size
   claim @afloat.size == (old @afloat).size
 
-  // A log is set running if it pressed on the key and nothing else holds it. No other is touched,
-  // except that the key stops loosening.
+  // A log is set running if it pressed on the pried one and nothing else holds it. No other is
+  // touched, except that the pried one stops loosening.
   claim every at, log in old @afloat {
-    is_released = pile.presses_on(old @afloat, at, key)
-      and not pile.is_held_elsewhere(@river, old @afloat, at, key)
+    is_released = pile.presses_on(old @afloat, at, pried)
+      and not pile.is_held_elsewhere(@river, old @afloat, at, pried)
     if is_released {
       @afloat[at].is_running()
     } else {
-      @afloat[at] == if at == key { Timber { ..log, motion: :floating } } else { log }
+      @afloat[at] == if at == pried { Timber { ..log, motion: :floating } } else { log }
     }
   }
 
-  claim if pile.is_wedged(@river, old @afloat, key) { @afloat[key].is_running() }
+  claim if pile.is_wedged(@river, old @afloat, pried) { @afloat[pried].is_running() }
   claim lets_out_water or @water == old @water
 
-  proof pile.nothing_else_holds_a_wedged_log(@river, @afloat, key)
-  is_going = pile.held_only_by(@river, @afloat, key)
+  proof pile.nothing_else_holds_a_wedged_log(@river, @afloat, pried)
+  is_going = pile.held_only_by(@river, @afloat, pried)
   released = is_going.count(goes => goes)
   if lets_out_water and released > 0 {
     @water = flood.after_release(@water, released, pile.held(@river, @afloat).count(is_on => is_on))
   }
 
-  // The key itself stays if another log has lodged under it since it was pried.
-  running = timber.Motion.running(@afloat[key].bottom() + run_rows)
-  @afloat[key].motion = :floating
+  // The log itself stays if another has lodged under it since it was pried.
+  running = timber.Motion.running(@afloat[pried].bottom() + run_rows)
+  @afloat[pried].motion = :floating
   for at in 0..@afloat.size {
     if is_going[at] { @afloat[at].motion = running }
   }
@@ -413,8 +413,8 @@ fn Drive.launch(edit self) {
   var log = Timber { id: @next_id, x: row.left, y: 1, lie: :across, length }
   if not log.is_big_pine() and @rng.chance(0.3) { log.lie = :along }
   log.x += @rng.between(0, row.right - log.right())
-  is_clear = current.is_in_open_water(@river, log) and not log.is_aground(@river)
-  if not is_clear or not current.has_room(@afloat, log) { return }
+  can_float = current.is_in_open_water(@river, log) and not log.is_aground(@river)
+  if not can_float or not current.has_room(@afloat, log) { return }
 
   _ = @stacked.pop()
   @afloat.push(log)

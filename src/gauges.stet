@@ -100,7 +100,7 @@ pub fn news(game: Game, piles: [Pile]) -> NewsLines {
 
   y = game.driver.spot.cell.y
   nearest = piles.min_by(found => (not found.is_jam(), (front(game, found) - y).abs()))
-    else return NewsLines { first: Run { text: " {wording.all_clear(game)}" }, below }
+    else return NewsLines { first: Run { text: " {wording.no_trouble(game)}" }, below }
 
   var text = " {wording.trouble(nearest.members.size, front(game, nearest) - y)} "
   if is_flooding { text.add("  {wording.flooding} ") }

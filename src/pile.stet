@@ -112,25 +112,25 @@ pub fn load(logs: [Timber], at: Size) -> List<Bool> {
   pressing_on(logs, List.filled_by(logs.size, other => other == at))
 }
 
-// Marks the logs that nothing would hold if the log `key` were off the ground.
-pub fn held_only_by(river: River, logs: [Timber], key: Size) -> List<Bool> {
-  require key < logs.size
+// Marks the logs that nothing would hold if the log `pried` were off the ground.
+pub fn held_only_by(river: River, logs: [Timber], pried: Size) -> List<Bool> {
+  require pried < logs.size
   claim result.size == logs.size
   claim every at in 0..logs.size {
-    result[at] == (presses_on(logs, at, key) and not is_held_elsewhere(river, logs, at, key))
+    result[at] == (presses_on(logs, at, pried) and not is_held_elsewhere(river, logs, at, pried))
   }
 
-  other_bases = List.filled_by(logs.size, at => at != key and logs[at].is_aground(river))
+  other_bases = List.filled_by(logs.size, at => at != pried and logs[at].is_aground(river))
   is_held_by_others = pressing_on(logs, other_bases)
-  is_on_key = load(logs, key)
-  List.filled_by(logs.size, at => is_on_key[at] and not is_held_by_others[at])
+  is_on_pried = load(logs, pried)
+  List.filled_by(logs.size, at => is_on_pried[at] and not is_held_by_others[at])
 }
 
-pub spec fn is_held_elsewhere(river: River, logs: [Timber], at: Int, key: Int) -> Bool {
+pub spec fn is_held_elsewhere(river: River, logs: [Timber], at: Int, pried: Int) -> Bool {
   require 0 <= at < logs.size
 
   any base in 0..logs.size {
-    base != key and logs[base].is_aground(river) and presses_on(logs, at, base)
+    base != pried and logs[base].is_aground(river) and presses_on(logs, at, base)
   }
 }
 

@@ -88,12 +88,12 @@ test "any heap agrees with the model, and its key logs are wedged" (placings: Li
   expect is_held == stuck_in_model(river, logs)
 
   // Taking a wedged log away frees, in the model, the same logs that it's said to hold alone.
-  for key in 0..logs.size {
-    if not is_wedged(river, logs, key) { continue }
-    var is_still_stuck = stuck_in_model(river, logs[..key] + logs[key + 1..])
-    is_still_stuck.insert(key, false)
+  for pried in 0..logs.size {
+    if not is_wedged(river, logs, pried) { continue }
+    var is_still_stuck = stuck_in_model(river, logs[..pried] + logs[pried + 1..])
+    is_still_stuck.insert(pried, false)
     freed = List.filled_by(logs.size, at => is_held[at] and not is_still_stuck[at])
-    expect held_only_by(river, logs, key) == freed
+    expect held_only_by(river, logs, pried) == freed
   }
 
   found = piles(river, logs)

@@ -179,7 +179,8 @@ pub fn stuck_countdown(seconds: Int) -> Text { "Peavey stuck {seconds}s" }
 pub const flood_alarm = "FLOOD!"
 pub const flooding = "{flood_alarm} It's taking your logs."
 
-pub fn all_clear(game: Game) -> Text {
+// No log is held. The river is clear too, unless timber is still stacked.
+pub fn no_trouble(game: Game) -> Text {
   count = game.drive.afloat.size + game.drive.stacked.size
   if game.drive.is_clear() and not game.is_over() {
     "Running clear, with {logs(count)} to go. Press f to skip ahead."

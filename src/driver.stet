@@ -252,11 +252,7 @@ pub spec fn Driver.is_on_a_running_log(self, logs: [Timber]) -> Bool {
 }
 
 pub fn Driver.tick(edit self, river: River, logs: [Timber]) {
-  // Nobody is thrown until the balance that the last hop gave has run out, a tick at a time.
-  claim if (old self).can_act() and old @balance > 0 { @can_act() }
-  claim @balance == old @balance - 1 or @balance == full_balance
-
-  // Only a running log costs balance, or throws anyone.
+  // Only a running log costs balance, a tick at a time, and it throws nobody until that's run out.
   claim if (old self).is_on_a_running_log(logs) {
     @balance == old @balance - 1 and @can_act() == (old @balance > 0)
   } else {

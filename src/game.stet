@@ -237,7 +237,7 @@ pub fn Game.pry(edit self) {
 
 // Skips the wait on a clear river, until a log is held or play is over.
 pub fn Game.skip_ahead(edit self) {
-  // It never dunks anyone, and costs nothing.
+  // It spends the clock, but never dunks anyone, uses a test or counts as a wrong pry.
   claim @driver.dunkings == old @driver.dunkings
   claim if (old @driver).can_act() { @driver.can_act() }
   claim @wrong_pries == old @wrong_pries and @tests_left == old @tests_left

@@ -52,7 +52,7 @@ test "a river that's out of range, or isn't a number, is refused" {
   expect Log.lines == ["logdrive: --river {problem} (see --help)"]
 }
 
-test "quitting the drive prints what it always has" {
+test "quitting the drive prints its score, out of the winter's cut" {
   run_as_written()
   Env.arguments = ["--river", "2"]
   Stdin.after(1s, each("q", "iiq"))

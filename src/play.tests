@@ -242,8 +242,8 @@ test "any hops that the screen shows a way for are dry, for half a second" (seed
   }
 }
 
-// These figures were recorded before there were ice jams.
-test "the drive plays as it always has" {
+// These figures pin the drive's rules, so a change to any of them is likely to show here.
+test "the same play on rivers 1 to 3 gives the same times, scores and dunkings" {
   var outcomes = List<(Int, Int, Int, Int)>()
   for seed in 1..=3 {
     var game = Game.generate(seed)

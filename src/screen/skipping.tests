@@ -46,7 +46,7 @@ fn expect_f_only_says_there_is_work(game: Game) {
   expect pressed.drive.afloat == left_alone.drive.afloat and pressed.driver == left_alone.driver
 }
 
-test "f finishes a cleared round at once, and holding it down skips no panel" {
+test "f skips to a cleared round's panel, and holding it down skips no panel" {
   var app = in_round(1), session = ui.Session.new(each((60, 20), (80, 24)))
   bot.pry_keys_until(edit app.game, game => is_past_the_rocks(game) and game.notice() is none)
   offer = "Running clear, with {app.game.drive.afloat.size} logs to go. Press f to skip ahead."
@@ -63,7 +63,7 @@ test "f finishes a cleared round at once, and holding it down skips no panel" {
     == "River 7, ice jams: you delivered 1,660 of 14,620 board feet."
 }
 
-test "f delivers what a flood has left, and none of what it took" {
+test "after a flood, f skips to a panel that counts what it took as lost" {
   var app = in_round(1), session = ui.Session.new((80, 24))
   wait(edit app.game, 750)
   expect app.game.drive.lost == 1140 and app.game.drive.afloat.size == 2
@@ -73,7 +73,7 @@ test "f delivers what a flood has left, and none of what it took" {
   expect shows_timber(squeezed(text_after(edit session, edit app, "f")), "520", "1,140")
 }
 
-test "f stops where the timber would have jammed again, and play goes on from there" {
+test "f stops where the timber jams again, and play goes on from there" {
   var app = App.new(2), session = ui.Session.new((80, 24))
   app.resume()
   wait(edit app.game, 430)
@@ -91,7 +91,7 @@ test "f stops where the timber would have jammed again, and play goes on from th
   expect squeezed(text_after(edit session, edit app, "f")).contains("There's still work to do.")
 }
 
-test "f delivers no timber that's too far from the mill for the time that's left" {
+test "f stops when the time is up, and timber that's short of the mill is left" {
   var app = in_round(1), session = ui.Session.new((80, 24))
   wait(edit app.game, 750)
   [short, pine] = app.game.drive.afloat.sorted_by(log => log.length) else panic("two are stranded")
@@ -109,7 +109,7 @@ test "f delivers no timber that's too far from the mill for the time that's left
   expect shows_timber(panel, "160", "1,140", left: "360")
 }
 
-test "f brings in a cleared round from a log that's about to throw the driver" {
+test "f skips ahead from a log that's about to throw the driver" {
   var app = in_round(1), session = ui.Session.new((60, 20))
   while not is_past_the_rocks(app.game) {
     logs = copy app.game.drive.afloat

@@ -39,7 +39,7 @@ These are the ones that neither SPEC.md nor README.md gives.
 
 ### Skipping ahead
 - `f` works from anywhere, even in the water or with a stuck peavey, but does nothing on the instructions, a round's panel or the tally. In the time that it skips, the driver rides, swims or is swept up as usual, though no log throws them, and news and a stuck peavey run out with the clock.
-- While the river is clear and play isn't over, the news line offers `f`, after any warning or other news. When the river isn't clear, `f` says "There's still work to do.", which lasts as long as other news.
+- While the river is clear and play isn't over, the news line offers `f`, after any warning or other news. When the river isn't clear, `f` says "There's still work to do.", which lasts as long as other news, unless a skip takes it back. The news that it covered then has the rest of its time.
 
 ### The screen
 - While other news or a warning has the news line, "FLOOD!" shows just below it, ahead of the list of keys.

@@ -5,7 +5,7 @@ import ./helpers { wait }
 import ./mode { Mode }
 import ./pictures { drive_in, game_in, two_rocks, with_run_out }
 import ./screen/player {
-  in_round, news_row, render, render_app, shows_timber, squeezed, text_after,
+  in_round, lit_on, news_row, render, render_app, shows_timber, squeezed, text_after,
 }
 
 test "the river moves in real time, but not behind the instructions" {
@@ -155,4 +155,24 @@ test "both sets of instructions show every line whole, from 60 by 20 up" {
   text = render_app(edit session, edit app).text()
   expect squeezed(text).contains(keys)
   for line in wording.instructions(app).lines() { expect text.contains(line) }
+}
+
+test "README.md's first jam goes as it says" {
+  var app = App.new(7, :ice_jams), session = ui.Session.new((80, 24))
+
+  // The player takes a while to read each step.
+  opening = text_after(edit session, edit app, "\r", ticks: each(0, 300))
+  expect opening.contains("JAM of 10 logs 8 rows downstream ↓")
+
+  tested = text_after(edit session, edit app, "jjjjjjjlllljt", ticks: 20)
+  expect tested.contains("It sings under 5 logs. This is the key log! Pry it with Space.")
+  expect tested.contains("@/▼▼▼▼ 5") and lit_on(app.game).size == 5
+
+  pried = text_after(edit session, edit app, " khhhh", ticks: 14)
+  expect pried.contains("It's giving way! Run for the bank!")
+  expect text_after(edit session, edit app, "", ticks: 1)
+    .contains("She hauls! 5 logs let go at once.")
+  expect text_after(edit session, edit app, "", ticks: 50).contains("JAM of 5 logs here")
+  place = app.game.driver.spot.cell
+  expect app.game.drive.river.terrain(place.x, place.y) == :bank and app.game.driver.dunkings == 0
 }
